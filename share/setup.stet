@@ -1,0 +1,28 @@
+// What a host chooses for a game, and the limits on it.
+import unicode
+
+pub const min_players = 2
+pub const max_players = 8
+pub const hand_size = 2
+pub const min_objects = min_players * hand_size
+pub const max_objects = 40
+
+pub type Title = Text
+  where not it.is_blank() and it.char_count() <= 60, "Name the game, in up to 60 characters."
+
+pub type ObjectName = Text where not it.is_blank() and it.char_count() <= 40
+
+// `patience` is how long the others have to wait before they can go on without someone.
+pub table Pace | patience: Duration | label: Str {
+  live         | 2m                 | "All together, two minutes a turn"
+  relaxed      | 24h                | "Now and then, a day a turn"
+}
+
+// The host's form. `objects` has one on each line.
+pub data Setup { title: Title, objects: Text, pace: Pace = :live }
+
+pub fn typed_lines(typed: Str) -> List<Text> {
+  typed.lines().map(line => Text(unicode.trim(line))).filter(line => not line.is_empty())
+}
+
+expect typed_lines(" Spoon \r\n\n\u{a0}\nOld kite") == ["Spoon", "Old kite"]
