@@ -1,16 +1,20 @@
 // The first screen, which lists the user's games.
 import ../../src/games
-import ./layout { Layout }
+import ./layout { Shell }
 
-view HomeScreen() at "/" in Layout {
+view HomeScreen() at "/" in Shell {
   live my_games = await Server.games.mine()
 
-  <h1>"Your games"</h1>
-  <button on.click={Server.sign_out("/")}>"Sign out"</button>
-  if @my_games.is_empty() {
-    <p class="empty">"No games yet. Host one, or join a friend's."</p>
-  }
-  <ul class="list">
-    for game in @my_games { <li>{game.title}</li> }
-  </ul>
+  <main class="flow">
+    <header>
+      <h1>"Your games"</h1>
+      <a class="button primary" href="/new">"Host a game"</a>
+    </header>
+    if @my_games.is_empty() {
+      <p class="empty">"No games yet. Host one, or join a friend's."</p>
+    }
+    <ul class="list">
+      for game in @my_games { <li><a href="/games/{game.id}">{game.title}</a></li> }
+    </ul>
+  </main>
 }

@@ -1,0 +1,10 @@
+// One game.
+import ../../src/games
+import ./layout { Shell }
+import ./lobby_view { LobbyView }
+
+view GameScreen(id: Text) at "/games/{id}" in Shell {
+  live lobby = await Server.games.show(id)
+
+  <LobbyView lobby={@lobby}/>
+}
