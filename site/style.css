@@ -26,6 +26,20 @@ h1 { font-size: 2rem }
 h2 { font-size: 1.3rem }
 .collection { min-height: 11rem }
 
+/* Before the deal */
+.invitation { align-items: center; justify-items: center; justify-content: center; text-align: center }
+.invite-code {
+  padding: .5rem 1.25rem;
+  border: 2px dashed var(--primary);
+  border-radius: var(--radius);
+  background: var(--paper);
+  font: 700 1.7rem ui-monospace, monospace;
+  letter-spacing: .15em;
+  user-select: all;
+}
+.heap { display: flex; flex-wrap: wrap; gap: .5rem; padding: 0; list-style: none }
+.heap li { padding: .4rem .9rem; border-radius: 2rem; background: var(--paper) }
+
 /* Signing in */
 .sign-in { width: 100%; max-width: 24rem; margin-inline: auto }
 .signed-out { visibility: hidden }

@@ -2,7 +2,13 @@
 // test the user themselves.
 import calls
 import server/backend { User }
+import ../share/setup { max_players }
+import ./invite_code
 import ./state { Game, State }
+
+pub fn is_player(user: User, game: Game) -> Bool { game.players.has(user.id) }
+
+pub fn is_host(user: User, game: Game) -> Bool { game.host_id == user.id }
 
 // The games in which the user has a seat, with their ids, newest first.
 pub fn own_games(db: State, user: User) -> List<(Text, Game)> {
@@ -11,12 +17,24 @@ pub fn own_games(db: State, user: User) -> List<(Text, Game)> {
 
 // A stranger can't tell a game that they aren't in from one that doesn't exist.
 pub fn own_game(db: State, user: User, id: Str) -> Game {
-  if db.games.get(id) is some(game) and game.players.has(user.id) { return game }
+  if db.games.get(id) is some(game) and is_player(user, game) { return game }
   fail calls.not_found("You aren't in that game, or it has been called off.")
 }
 
 pub fn game_to_set_up(db: State, user: User, id: Str) -> Game {
   game = own_game(db, user, id)
-  if game.host_id != user.id { fail calls.forbidden("Only the host can do that.") }
+  if not is_host(user, game) { fail calls.forbidden("Only the host can do that.") }
   game
+}
+
+// Returns the game's id too. Knowing the code is all that it takes.
+pub fn invited_game(db: State, code: Str) -> (Text, Game) {
+  db.games.find(it => it.code, invite_code.tidy(code))
+    else fail calls.not_found("No game has that code. Ask your host for the latest one.")
+}
+
+// Returns why an invited person can't take a seat, or none if they can.
+pub fn seat_refusal(game: Game) -> Text? {
+  if game.players.size >= max_players { return "This table is full." }
+  none
 }

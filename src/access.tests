@@ -1,7 +1,9 @@
 import server/access_test { Customer }
 import server/scenarios { anonymous }
 import server/two_worlds
+import ../share/setup { Setup }
 import ./account { joined, signed_in }
+import ./hosting { attic, hosted }
 import ./main { play }
 import ./people { invited }
 
@@ -13,6 +15,8 @@ test "each route keeps users apart" with scenarios {
   access_test.run(play, set_up_users, [
     :shared("/_calls/account/join"),
     :shared("/_calls/reset/*"),
+    // An invitation works for whoever has it.
+    :shared_input("/_calls/seating/invitation /_calls/seating/sit_down", "code"),
   ])
 }
 
@@ -45,6 +49,7 @@ fn set_up_users(name: Str) -> Customer {
   expect signed_out.post("/_calls/sign_out", "").status() == 204
   ((clerk, _), (leaver, leaver_id)) =
     (invited("clerk-{name}", :staff), invited("left-{name}", :staff))
+  _ = hosted(user, [copy leaver], Setup { ..attic, title: "{name}'s attic" })
   Customer {
     people: [user],
     staff: [copy admin, copy clerk],  // They may see every user's data.

@@ -1,23 +1,34 @@
 // What a host does before the deal.
 import calls { Edit }
-import server/backend { Tx, User }
+import server/backend { After, Tx, User }
 import ../share/setup { Setup }
 import ./access
 import ./collection
+import ./invite_code
+import ./seating
 import ./state { Game, State }
 
-// Returns the new game's id.
-export mutation create(user: User, edit db: State, edit tx: Tx, chosen: Setup) -> Text {
-  id = tx.new_id()
-  db.games.insert(id, Game {
-    title: chosen.title,
-    host_id: user.id,
-    pace: chosen.pace,
-    objects: collection.parse(chosen.objects),
-    players: [user.id],
-  })
+// Returns the new game's id. A transaction can't draw random numbers, so the code is drawn first.
+export mutation create(_user: User, chosen: Setup) -> After<NewGame, Text> {
+  After(NewGame { chosen, code: invite_code.draw() })
+}
 
-  id
+data NewGame { chosen: Setup, code: Text }
+
+NewGame is backend.Change {
+  fn save(self, user: User, edit db: State, edit tx: Tx) -> Text {
+    id = tx.new_id()
+    db.games.insert(id, Game {
+      title: @chosen.title,
+      host_id: user.id,
+      code: @code,
+      pace: @chosen.pace,
+      objects: collection.parse(@chosen.objects),
+      players: [user.id],
+    })
+
+    id
+  }
 }
 
 fn setup_of(game: Game) -> Setup {
@@ -39,4 +50,19 @@ export mutation update(user: User, edit db: State, id: Text, change: Edit<Setup>
 export mutation call_off(user: User, edit db: State, id: Text) {
   _ = access.game_to_set_up(db, user, id)
   db.games.remove(id)
+}
+
+export mutation remove_player(_user: User, id: Text, player_id: Text) -> After<Removal, ()> {
+  After(Removal { id, player_id, new_code: invite_code.draw() })
+}
+
+data Removal { id: Text, player_id: Text, new_code: Text }
+
+Removal is backend.Change {
+  fn save(self, user: User, edit db: State, edit _tx: Tx) {
+    var game = access.game_to_set_up(db, user, @id)
+    seating.unseat(edit game, @player_id)
+    game.code = @new_code
+    db.games.put(@id, game)
+  }
 }

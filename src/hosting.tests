@@ -2,9 +2,18 @@ import test_tabs { css }
 import server/scenarios { TestClient, wait }
 import ./account { joined }
 import ./games
+import ./lobby { Lobby }
 import ./main { play }
 
 pub const attic = Setup { title: "Attic", objects: "Spoon\nKite\nLamp\nBicycle\nGlobe\nTeapot" }
+
+// Sets up a game, and returns what the host sees once the friends have taken their seats.
+pub fn hosted(host: TestClient, friends: [TestClient] = [], chosen: Setup = attic) -> Lobby {
+  id = host.send(Server.hosting.create(chosen))
+  code = host.send(Server.games.show(id)).code
+  for friend in friends { _ = friend.send(Server.seating.sit_down(code)) }
+  host.send(Server.games.show(id))
+}
 
 test "a host types a collection, and is told what's wrong with it" with scenarios, test_tabs {
   play(() => {

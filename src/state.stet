@@ -10,19 +10,21 @@ import ./roles { Role }
 pub type UserName = Text
   where not it.is_blank() and it.char_count() <= 100, "Enter a name of up to 100 characters."
 
-// `players` has their user ids.
+// `code` is the invitation, and `players` has their user ids.
 pub data Game {
   title: Title,
   host_id: Text,
+  code: Text,
   pace: Pace,
   objects: List<ObjectName>,
   players: List<Text>,
 } where players.size <= max_players and objects.size <= max_objects
 
-pub data GameIndexes { player: store.Index<Text> }
+pub data GameIndexes { player: store.Index<Text>, code: store.Index<Text> }
 
 pub GameIndexes is store.Indexes<Text, Game> {
   fn add_keys(edit self, _id: Text, game: Game) {
+    @code.add_unique(game.code)
     for player_id in game.players { @player.add(player_id) }
   }
 }

@@ -18,10 +18,11 @@ test "only staff can set someone else's name" {
   expect is_allowed("bo", Role.staff.rank(), current => current.names.put("ann", "Ann"))
 }
 
-fn anns_game() -> Game {
+fn anns_game(code: Str = "OLD") -> Game {
   Game {
     title: "Attic",
     host_id: "ann",
+    code,
     pace: :live,
     objects: ["Spoon", "Kite", "Lamp", "Bicycle"],
     players: ["ann"],
@@ -29,6 +30,6 @@ fn anns_game() -> Game {
 }
 
 test "nobody hosts a game in someone else's name" {
-  expect is_allowed("ann", current => current.games.put("new", anns_game()))
-  expect not is_allowed("bo", current => current.games.put("new", anns_game()))
+  expect is_allowed("ann", current => current.games.put("new", anns_game("NEW")))
+  expect not is_allowed("bo", current => current.games.put("new", anns_game("NEW")))
 }

@@ -6,6 +6,7 @@ import ./layout { Doorstep }
 import ./account_screen
 import ./game_screen
 import ./home_screen
+import ./invitation_screen
 import ./people_screen
 import ./reset_screens
 import ./setup_screens

@@ -6,5 +6,5 @@ import ./lobby_view { LobbyView }
 view GameScreen(id: Text) at "/games/{id}" in Shell {
   live lobby = await Server.games.show(id)
 
-  <LobbyView lobby={@lobby}/>
+  <LobbyView game={@lobby}/>
 }

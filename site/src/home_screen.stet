@@ -1,4 +1,5 @@
 // The first screen, which lists the user's games.
+import router
 import ../../src/games
 import ./layout { Shell }
 
@@ -8,6 +9,7 @@ view HomeScreen() at "/" in Shell {
   <main class="flow">
     <header>
       <h1>"Your games"</h1>
+      <CodeForm/>
       <a class="button primary" href="/new">"Host a game"</a>
     </header>
     if @my_games.is_empty() {
@@ -17,4 +19,21 @@ view HomeScreen() at "/" in Shell {
       for game in @my_games { <li><a href="/games/{game.id}">{game.title}</a></li> }
     </ul>
   </main>
+}
+
+view CodeForm() {
+  fn look_up(code: Text) { router.push("/join/{code}") }
+
+  <form class="row" on.submit={look_up(form)}>
+    <div>
+      <input
+        name="code"
+        aria-label="Invitation code"
+        placeholder="Invitation code"
+        autocomplete="off"
+        required
+      />
+    </div>
+    <button>"Join a game"</button>
+  </form>
 }

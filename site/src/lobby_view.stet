@@ -1,15 +1,98 @@
 // A game that hasn't been dealt yet.
-import ../../src/games { Lobby }
+import avatar { Avatar }
+import browser
+import icons { Icon }
+import router
+import widgets/dialog
+import widgets/toasts
+import ../../share/setup { max_players }
+import ../../src/hosting
+import ../../src/lobby { Guest, Lobby }
+import ../../src/seating
 
-pub view LobbyView(lobby: Lobby) {
-  <title>{lobby.title}</title>
+pub view LobbyView(game: Lobby) {
+  <title>{game.title}</title>
   <main class="flow">
     <header>
-      <hgroup><h1>{lobby.title}</h1><p>{lobby.pace.label}</p></hgroup>
-      <a class="button" href="/games/{lobby.id}/edit">"Edit"</a>
+      <hgroup><h1>{game.title}</h1><p>{game.pace.label}</p></hgroup>
+      if game.is_host {
+        <a class="button" href="/games/{game.id}/edit">"Edit"</a>
+      } else {
+        <button
+          on.click={
+            await Server.seating.leave(game.id)
+            router.replace("/")
+          }
+        >
+          "Leave"
+        </button>
+      }
     </header>
-    <ul class="heap">
-      for name in lobby.objects { <li>{name}</li> }
-    </ul>
+    <div class="columns">
+      <section class="card stack">
+        <h2>"At the table " <small class="muted">"{game.guests.size} of {max_players}"</small></h2>
+        <ul class="list">
+          for guest in game.guests { <GuestRow game={game} guest={guest}/> }
+        </ul>
+      </section>
+      <InvitationCard code={game.code}/>
+    </div>
+    <section>
+      <h2>"The odds and ends"</h2>
+      <p class="muted">"Everyone is dealt two of these at random. Any others sit the game out."</p>
+      <ul class="heap">
+        for name in game.objects { <li>{name}</li> }
+      </ul>
+    </section>
   </main>
+}
+
+view GuestRow(game: Lobby, guest: Guest) {
+  action remove() {
+    skip if running
+
+    detail = "The invitation will change, so that they can't come back with the old one."
+    if await dialog.confirm(
+      "Remove {guest.name}?",
+      detail,
+      accept: "Remove",
+      is_destructive: true,
+    ) {
+      await Server.hosting.remove_player(game.id, guest.id)
+    }
+  }
+
+  <li>
+    <Avatar name={guest.name}/>
+    <div class="guest">{guest.name}</div>
+    if guest.is_host {
+      <span class="badge">"Host"</span>
+    } else if game.is_host {
+      <button class="ghost icon" aria-label="Remove {guest.name}" on.click={remove()}>
+        <Icon name={icons.x}/>
+      </button>
+    }
+  </li>
+}
+
+view InvitationCard(code: Str) {
+  action copy_link() {
+    skip if running
+
+    if await Clipboard.write("{window.origin}/join/{code}") {
+      toasts.show("The link has been copied.", kind: :success)
+    } else {
+      toasts.show(
+        "This browser wouldn't copy the link. Give your friends the code.",
+        kind: :warning,
+      )
+    }
+  }
+
+  <section class="card stack invitation">
+    <h2>"Invite your friends"</h2>
+    <p class="muted">"Send them the link, or have them type this code."</p>
+    <p class="invite-code">{code}</p>
+    <button on.click={copy_link()}><Icon name={icons.link}/>"Copy the link"</button>
+  </section>
 }

@@ -1,0 +1,44 @@
+// Taking a seat in someone's game, and giving it up.
+import calls
+import server/backend { User }
+import ./access
+import ./account
+import ./state { Game, State }
+
+// `game_id` is only given to someone who has a seat. `refusal` says why they can't take one.
+pub data Invitation { title: Text, host: Text, player_count: Int, game_id: Text?, refusal: Text? }
+
+export query invitation(user: User, db: State, code: Text) -> Invitation {
+  (id, game) = access.invited_game(db, code)
+  Invitation {
+    title: game.title,
+    host: account.name_of(db, game.host_id),
+    player_count: game.players.size,
+    game_id: if access.is_player(user, game) { id } else { none },
+    refusal: access.seat_refusal(game),
+  }
+}
+
+// Returns the game's id.
+export mutation sit_down(user: User, edit db: State, code: Text) -> Text {
+  var (id, game) = access.invited_game(db, code)
+  if access.is_player(user, game) { return id }
+  if access.seat_refusal(game) is some(reason) { fail calls.forbidden(reason) }
+  game.players.push(user.id)
+  db.games.put(id, game)
+  id
+}
+
+export mutation leave(user: User, edit db: State, id: Text) {
+  var game = access.own_game(db, user, id)
+  unseat(edit game, user.id)
+  db.games.put(id, game)
+}
+
+pub fn unseat(edit game: Game, player_id: Str) {
+  if player_id == game.host_id {
+    fail calls.forbidden("The host can't leave, but can call the game off.")
+  }
+
+  game.players.retain(other => other != player_id)
+}

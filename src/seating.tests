@@ -1,0 +1,73 @@
+import calls { Edit }
+import tasks
+import test_tabs { css, open_tab }
+import server/scenarios { becomes_true }
+import ./account { join_by_form, joined }
+import ./hosting { attic, hosted }
+import ./main { play }
+
+test "a friend follows the link, makes an account and takes a seat" with scenarios, test_tabs {
+  play(() => {
+    ann = joined("ann")
+    game = hosted(ann)
+    host_tab = ann.open_tab("/games/{game.id}")
+    host_tab.click("Copy the link")
+    expect host_tab.copied()?.ends_with("/join/{game.code}") == true
+
+    tab = open_tab("/join/{game.code}", browser: "phone")
+    join_by_form(tab, "bo")
+    expect tab.is_visible("Hosted by ann, with 1 player at the table.")
+    tab.click("Take a seat")
+    expect becomes_true(2s, () => host_tab.texts(css(".guest")) == ["ann", "bo"])
+    expect not tab.is_visible("Edit")
+
+    tab.click("Leave")
+    expect tab.address() == "/"
+    expect becomes_true(2s, () => host_tab.texts(css(".guest")) == ["ann"])
+  })
+}
+
+test "someone who is removed can't come back with the same code" with scenarios, test_tabs {
+  play(() => {
+    (ann, bo) = (joined("ann"), joined("bo"))
+    (game, tab) = (hosted(ann), bo.open_tab("/"))
+    tab.type("Invitation code", game.code.lower_ascii())
+    tab.click("Join a game")
+    tab.click("Take a seat")
+
+    host_tab = ann.open_tab("/games/{game.id}")
+    host_tab.click("Remove bo")
+    host_tab.click("Remove")
+    expect becomes_true(
+      2s,
+      () => tab.is_visible("You aren't in that game, or it has been called off."),
+    )
+    expect bo.send(Server.seating.sit_down(game.code)) fails e and e.kind is :not_found
+  })
+}
+
+test "nine friends race for seven seats, and exactly seven get one" with scenarios {
+  play(() => {
+    ann = joined("ann")
+    (game, friends) = (hosted(ann), List.filled_by(9, i => joined("friend{i}")))
+    replies = tasks.map_index(9, i => friends[i].post_call(Server.seating.sit_down(game.code)))
+    expect replies.count(reply => reply.status() == 200) == 7
+    expect replies.count(reply => reply.contains("This table is full.")) == 2
+  })
+}
+
+test "only the host sets a game up, and the host keeps their one seat" with scenarios {
+  play(() => {
+    (ann, bo) = (joined("ann"), joined("bo"))
+    game = hosted(ann, [copy bo, copy bo, copy ann])
+    expect game.guests.size == 2
+
+    unseating_ann = Server.hosting.remove_player(game.id, game.guests[0].id)
+    expect bo.send(unseating_ann) fails e and e.message == "Only the host can do that."
+    expect bo.send(Server.hosting.call_off(game.id)) fails e and e.kind is :forbidden
+    expect bo.send(Server.hosting.update(game.id, Edit.of(attic, attic))) fails e
+      and e.kind is :forbidden
+    expect ann.send(unseating_ann) fails e and e.kind is :forbidden
+    expect ann.send(Server.seating.leave(game.id)) fails e and e.kind is :forbidden
+  })
+}
