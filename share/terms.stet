@@ -1,0 +1,31 @@
+// The words of the game, which the server and the page both use.
+//
+// A player is known by their seat, which is their place in the order of play. An object is known by
+// its place in the deal, so seat 0 starts with objects 0 and 1. Turns are counted from 0 through
+// the whole game, and an offer is known by the turn on which it was made.
+
+pub const rounds = 6
+pub const max_value = 20
+
+// What an object is worth to one player.
+pub type Value = Int where 1 <= it <= max_value
+
+// The last call comes after the last turn, and lasts while any offer is open.
+pub type Phase = taking_turns | last_call | over
+
+// The proposer would hand over `given`, and the responder `wanted`.
+pub data Swap { proposer: Size, given: Size, responder: Size, wanted: Size }
+
+pub type Verdict = better | worse | equal
+
+// `order` is how many swaps were made before this one.
+pub data Outcome { order: Size, for_proposer: Verdict, for_responder: Verdict }
+
+// An offer lapses when one of its objects changes hands, and expires if the game ends first.
+pub type Status = open | accepted(Outcome) | refused | withdrawn | lapsed | expired
+
+pub data Offer { key turn: Size, swap: Swap, status: Status }
+
+pub fn Swap.involves(self, object: Int) -> Bool { @given == object or @wanted == object }
+
+pub fn Offer.is_open(self) -> Bool { @status is :open }
