@@ -26,3 +26,11 @@ pub fn typed_lines(typed: Str) -> List<Text> {
 }
 
 expect typed_lines(" Spoon \r\n\n\u{a0}\nOld kite") == ["Spoon", "Old kite"]
+
+// Returns why a game can't be dealt yet, or none if it can.
+pub fn deal_refusal(player_count: Size, object_count: Size) -> Text? {
+  if player_count < min_players { return "It takes two to trade. Wait for a friend to join." }
+  needed = player_count * hand_size
+  if object_count >= needed { return none }
+  "{player_count} players need {needed} objects. Edit the game to add {needed - object_count} more."
+}

@@ -21,8 +21,16 @@ pub fn own_game(db: State, user: User, id: Str) -> Game {
   fail calls.not_found("You aren't in that game, or it has been called off.")
 }
 
-pub fn game_to_set_up(db: State, user: User, id: Str) -> Game {
+const already_started = "This game has already started."
+
+pub fn undealt_game(db: State, user: User, id: Str) -> Game {
   game = own_game(db, user, id)
+  if db.plays.has(id) { fail calls.forbidden(already_started) }
+  game
+}
+
+pub fn game_to_set_up(db: State, user: User, id: Str) -> Game {
+  game = undealt_game(db, user, id)
   if not is_host(user, game) { fail calls.forbidden("Only the host can do that.") }
   game
 }
@@ -34,7 +42,8 @@ pub fn invited_game(db: State, code: Str) -> (Text, Game) {
 }
 
 // Returns why an invited person can't take a seat, or none if they can.
-pub fn seat_refusal(game: Game) -> Text? {
+pub fn seat_refusal(db: State, id: Str, game: Game) -> Text? {
+  if db.plays.has(id) { return already_started }
   if game.players.size >= max_players { return "This table is full." }
   none
 }

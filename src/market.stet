@@ -1,4 +1,5 @@
 // The rules of play. A Market has all that the players know in common, and none of their values.
+import server/store
 import ../share/setup { hand_size, max_players, min_players }
 import ../share/terms { Offer, Outcome, Phase, Swap, Verdict, rounds }
 
@@ -47,6 +48,8 @@ pub type Market {
   }
   // Only accepting an offer moves an object.
   claim every method except [accept] { @holders == old @holders }
+
+pub Market is store.Row
 
 pub fn Market.new(seats: SeatCount) -> Market {
   var holders = List<Size>()

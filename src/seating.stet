@@ -15,7 +15,7 @@ export query invitation(user: User, db: State, code: Text) -> Invitation {
     host: account.name_of(db, game.host_id),
     player_count: game.players.size,
     game_id: if access.is_player(user, game) { id } else { none },
-    refusal: access.seat_refusal(game),
+    refusal: access.seat_refusal(db, id, game),
   }
 }
 
@@ -23,14 +23,14 @@ export query invitation(user: User, db: State, code: Text) -> Invitation {
 export mutation sit_down(user: User, edit db: State, code: Text) -> Text {
   var (id, game) = access.invited_game(db, code)
   if access.is_player(user, game) { return id }
-  if access.seat_refusal(game) is some(reason) { fail calls.forbidden(reason) }
+  if access.seat_refusal(db, id, game) is some(reason) { fail calls.forbidden(reason) }
   game.players.push(user.id)
   db.games.put(id, game)
   id
 }
 
 export mutation leave(user: User, edit db: State, id: Text) {
-  var game = access.own_game(db, user, id)
+  var game = access.undealt_game(db, user, id)
   unseat(edit game, user.id)
   db.games.put(id, game)
 }

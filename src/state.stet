@@ -1,16 +1,20 @@
 // What the server saves, and the rules that it follows. Rows are held in memory, and each change is
 // synced to a log on disk before the reply is sent.
 import server/members
+import server/private_rows { Private }
 import server/saved_state
 import server/store
 import ../share/setup { ObjectName, Pace, Title, max_objects, max_players }
+import ../share/terms { Value }
+import ./market { Market }
 import ./roles { Role }
 
 // A form shows the message that follows each `where`.
 pub type UserName = Text
   where not it.is_blank() and it.char_count() <= 100, "Enter a name of up to 100 characters."
 
-// `code` is the invitation, and `players` has their user ids.
+// `code` is the invitation, and `players` has their user ids. The deal shuffles `players` into
+// their seats and `objects` into their hands, with any that sit out at the end.
 pub data Game {
   title: Title,
   host_id: Text,
@@ -29,10 +33,16 @@ pub GameIndexes is store.Indexes<Text, Game> {
   }
 }
 
+// A game gets one of these at the deal.
+pub data Play { market: Market, turn_began: Moment }
+
 pub type State {
   // By user id. Show these to others, and not email addresses.
   pub names: store.Table<Text, UserName> = store.Table(),
   pub games: store.Table<Text, Game, store.InMemory, GameIndexes> = store.Table(),  // by id
+  pub plays: store.Table<Text, Play> = store.Table(),                               // by game id
+  // What each object is worth to one player, by game id and user id.
+  pub values: store.Table<(Text, Text), Private<List<Value>>> = store.Table(),
 }
 
 pub State is store.Tables
@@ -59,7 +69,7 @@ pub State is saved_state.Stored {
   // nothing is saved. To add a rule, copy one of these, and test it in state.tests.
   fn rules(before: State, after: State, edit tx: saved_state.Tx) {
     // A new table won't compile until it's listed here. Give it a rule, or write `name: _`.
-    State { names, games } = after
+    State { names, games, plays: _, values: _ } = after
 
     only_own_name = names.all_changes(before.names, (member_id, _, _) => member_id == tx.user_id)
     tx.guard_rule(
