@@ -2,9 +2,11 @@
 // test the user themselves.
 import calls
 import server/backend { User }
+import server/private_rows
 import ../share/setup { max_players }
+import ../share/terms { Value }
 import ./invite_code
-import ./state { Game, State }
+import ./state { Game, Play, State }
 
 pub fn is_player(user: User, game: Game) -> Bool { game.players.has(user.id) }
 
@@ -46,4 +48,36 @@ pub fn seat_refusal(db: State, id: Str, game: Game) -> Text? {
   if db.plays.has(id) { return already_started }
   if game.players.size >= max_players { return "This table is full." }
   none
+}
+
+// A game that has been dealt, and the user's place in it.
+pub data Sitting { game: Game, play: Play, seat: Size }
+
+pub fn sitting(db: State, user: User, id: Str) -> Sitting {
+  game = own_game(db, user, id)
+  play = db.plays.get(id) else fail calls.invalid("This game hasn't started yet.")
+  seat = game.players.find(user.id) else panic("own_game has found them")
+  Sitting { game, play, seat }
+}
+
+// ## Values
+
+pub fn shown_values(db: State, user: User, id: Str, player_id: Str) -> List<Value>? {
+  // A player's values are shown to their rivals, and to themselves only once the game is over.
+  claim if db.values.row((id, player_id)) is some(row)
+      and db.plays.row(id) is some(saved)
+      and db.games.row(id) is some(seated) {
+    (result is not none)
+      == (seated.players.has(user.id)
+        and (player_id != user.id or saved.market.phase() is :over)
+        and row.owner == player_id)
+  } else {
+    result is none
+  }
+
+  (game, play) = (try db.games.get(id), try db.plays.get(id))
+  if not is_player(user, game) { return none }
+  if player_id == user.id and play.market.phase() is not :over { return none }
+  stored = try db.values.get((id, player_id))
+  copy try stored.read(private_rows.read_as(player_id))
 }

@@ -1,11 +1,13 @@
 import server/access_test { Customer }
-import server/scenarios { anonymous }
+import server/scenarios { TestClient, anonymous }
 import server/two_worlds
 import ../share/setup { Setup }
 import ./account { joined, signed_in }
 import ./hosting { attic, hosted }
 import ./main { play }
+import ./party { dealt_to }
 import ./people { invited }
+import ./seating
 
 // This fails if a user can see or change what's another's, or use what's only for staff. It finds
 // each export by itself, so keep it when you replace the example. If the app is meant to share
@@ -49,12 +51,21 @@ fn set_up_users(name: Str) -> Customer {
   expect signed_out.post("/_calls/sign_out", "").status() == 204
   ((clerk, _), (leaver, leaver_id)) =
     (invited("clerk-{name}", :staff), invited("left-{name}", :staff))
-  _ = hosted(user, [copy leaver], Setup { ..attic, title: "{name}'s attic" })
+  friend = joined("friend-{name}")
+  set_up_games(name, user, friend, leaver)
   Customer {
-    people: [user],
+    people: [user, friend],
     staff: [copy admin, copy clerk],  // They may see every user's data.
     staff_only: ["/_calls/people/*"],
     refused: [(signed_out, "/_calls/account/my_name"), (clerk, only_for_admins)],
     leavers: [(leaver, admin.new_call(Server.people.set_disabled(leaver_id, true)))],
   }
+}
+
+// Sends each kind of request that the test can't make up by itself.
+fn set_up_games(name: Str, host: TestClient, friend: TestClient, leaver: TestClient) {
+  game = hosted(host, [copy friend, copy leaver], Setup { ..attic, title: "{name}'s attic" })
+  friend.send(Server.seating.leave(game.id))
+  _ = friend.send(Server.seating.sit_down(game.code))
+  _ = dealt_to([copy host, copy friend])
 }

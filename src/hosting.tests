@@ -10,9 +10,14 @@ pub const attic = Setup { title: "Attic", objects: "Spoon\nKite\nLamp\nBicycle\n
 // Sets up a game, and returns what the host sees once the friends have taken their seats.
 pub fn hosted(host: TestClient, friends: [TestClient] = [], chosen: Setup = attic) -> Lobby {
   id = host.send(Server.hosting.create(chosen))
-  code = host.send(Server.games.show(id)).code
+  code = lobby_of(host, id).code
   for friend in friends { _ = friend.send(Server.seating.sit_down(code)) }
-  host.send(Server.games.show(id))
+  lobby_of(host, id)
+}
+
+pub fn lobby_of(player: TestClient, id: Str) -> Lobby {
+  :gathering(shown) = player.send(Server.games.show(id)) else panic("it has been dealt")
+  shown
 }
 
 test "a host types a collection, and is told what's wrong with it" with scenarios, test_tabs {

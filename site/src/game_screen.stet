@@ -4,7 +4,10 @@ import ./layout { Shell }
 import ./lobby_view { LobbyView }
 
 view GameScreen(id: Text) at "/games/{id}" in Shell {
-  live lobby = await Server.games.show(id)
+  live game = await Server.games.show(id)
 
-  <LobbyView game={@lobby}/>
+  match @game {
+    :gathering(lobby) => <LobbyView game={lobby}/>
+    :dealt(board) => <h1>{board.title}</h1>
+  }
 }

@@ -1,0 +1,66 @@
+// A game in play as one player may see it, and what can be worked out from that.
+import ./setup { hand_size }
+import ./terms { Offer, Phase, Value, rounds }
+
+// `values` has one for each object, and is none while they're hidden from the viewer.
+pub data Player { name: Text, values: List<Value>? }
+
+pub data Board {
+  id: Text,
+  title: Text,
+  objects: List<Text>,
+  players: List<Player>,
+  my_seat: Size,
+  holders: List<Size>,
+  phase: Phase,
+  turn: Size,
+  mover: Size?,
+  offers: List<Offer>,
+}
+
+pub fn Board.seats(self) -> List<Size> { List.filled_by(@players.size, seat => seat) }
+
+// Rounds are counted from 1.
+pub fn Board.round(self) -> Int { min(@turn / @players.size + 1, rounds) }
+
+pub fn Board.is_my_turn(self) -> Bool { @mover == @my_seat }
+
+pub fn Board.open_offers(self) -> List<Offer> { @offers.filter(offer => offer.is_open()) }
+
+pub fn Board.is_waiting_for_me(self) -> Bool {
+  @is_my_turn() or @open_offers().any(offer => offer.swap.responder == @my_seat)
+}
+
+pub fn Board.hand(self, seat: Size) -> List<Size> {
+  var held = List<Size>()
+  for object, holder in @holders {
+    if holder == seat { held.push(object) }
+  }
+
+  held
+}
+
+pub fn dealt_hand(seat: Size) -> List<Size> {
+  List.filled_by(hand_size, at => seat * hand_size + at)
+}
+
+// ## Values
+// Each of these is none if that player's values are hidden.
+
+pub fn Board.value(self, seat: Size, object: Size) -> Value? {
+  if @players[seat].values is some(values) { values[object] } else { none }
+}
+
+pub fn Board.worth(self, seat: Size, objects: [Size]) -> Int? {
+  if @players[seat].values is some(values) {
+    objects.sum(object => Int(values[object]))
+  } else {
+    none
+  }
+}
+
+pub fn Board.score(self, seat: Size) -> Int? { @worth(seat, @hand(seat)) }
+
+pub fn Board.gain(self, seat: Size, given: Size, received: Size) -> Int? {
+  (try @value(seat, received)) - (try @value(seat, given))
+}

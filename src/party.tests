@@ -1,0 +1,37 @@
+// Helpers for scenes about a game that has been dealt. The deal draws the order of play, so these
+// go by seat. Seat 0 starts with objects 0 and 1, seat 1 with 2 and 3, and seat 2 with 4 and 5.
+import calls { Seen }
+import test_tabs { BrowserTab }
+import server/scenarios { TestClient }
+import ../share/board { Board }
+import ./account { joined }
+import ./dealing
+import ./games
+import ./hosting { hosted }
+
+pub data Party { id: Text, clients: List<TestClient> }
+
+pub fn board_of(client: TestClient, id: Str) -> Board {
+  :dealt(shown) = client.send(Server.games.show(id)) else panic("it hasn't been dealt")
+  shown
+}
+
+pub fn party_of_three() -> Party { dealt_to(["Ann", "Bo", "Cy"].map(name => joined(name))) }
+
+pub fn dealt_to(clients: [TestClient]) -> Party {
+  game = hosted(clients[0], clients[1..])
+  clients[0].send(Server.dealing.deal(Seen.of(game)))
+  var seated = clients.map(client => copy client)
+  for client in clients { seated[board_of(client, game.id).my_seat] = client }
+  Party { id: game.id, clients: seated }
+}
+
+pub fn Party.board(self, seat: Size = 0) -> Board { board_of(@clients[seat], @id) }
+pub fn Party.tab(self, seat: Size) -> BrowserTab { @clients[seat].open_tab("/games/{@id}") }
+pub fn Party.names(self) -> List<Text> { @board().players.map(player => copy player.name) }
+
+// A player's values, as the next player is sent them.
+pub fn Party.values(self, seat: Size) -> List<Int> {
+  shown = @board((seat + 1) % @clients.size)
+  (shown.players[seat].values else panic("a rival's values are hidden")).map(value => Int(value))
+}
