@@ -4,7 +4,7 @@ import calls
 import server/backend { User }
 import server/private_rows
 import ../share/setup { max_players }
-import ../share/terms { Value }
+import ../share/terms { Value, Verdict }
 import ./invite_code
 import ./state { Game, Play, State }
 
@@ -80,4 +80,18 @@ pub fn shown_values(db: State, user: User, id: Str, player_id: Str) -> List<Valu
   if player_id == user.id and play.market.phase() is not :over { return none }
   stored = try db.values.get((id, player_id))
   copy try stored.read(private_rows.read_as(player_id))
+}
+
+// This is all that anyone learns of their own values before the end.
+pub fn verdict(db: State, id: Str, player_id: Str, given: Size, received: Size) -> Verdict {
+  stored = db.values.get((id, player_id)) else panic("the deal gives everyone values")
+  values = stored.read(private_rows.read_as(player_id)) else panic("they own their values")
+  compare(values[given], values[received])
+}
+
+fn compare(given: Value, received: Value) -> Verdict {
+  claim (result is :better) == (received - given >= 1)
+  claim (result is :equal) == (received == given)
+
+  if received > given { :better } else if received < given { :worse } else { :equal }
 }

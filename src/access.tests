@@ -8,6 +8,7 @@ import ./main { play }
 import ./party { dealt_to }
 import ./people { invited }
 import ./seating
+import ./trading
 
 // This fails if a user can see or change what's another's, or use what's only for staff. It finds
 // each export by itself, so keep it when you replace the example. If the app is meant to share
@@ -67,5 +68,11 @@ fn set_up_games(name: Str, host: TestClient, friend: TestClient, leaver: TestCli
   game = hosted(host, [copy friend, copy leaver], Setup { ..attic, title: "{name}'s attic" })
   friend.send(Server.seating.leave(game.id))
   _ = friend.send(Server.seating.sit_down(game.code))
-  _ = dealt_to([copy host, copy friend])
+
+  party = dealt_to([copy host, copy friend])
+  party.swap(0, 2)
+  party.clients[0].send(Server.trading.refuse(party.id, party.offer(3, 1)))
+  party.clients[0].send(Server.trading.withdraw(party.id, party.offer(1, 3)))
+  party.pass_until(4)
+  _ = party.offer(1, 3)
 }

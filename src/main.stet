@@ -16,9 +16,13 @@ import ./access
 import ./people
 import ./routes
 import ./state { database }
+import ./trading
 
 // No other code can look at a private row.
-claim never uses private_rows.read_as except [access.shown_values]
+claim never uses private_rows.read_as except [access.shown_values, access.verdict]
+
+// Nobody can get a verdict without making the swap.
+claim never uses access.verdict except [trading.accept]
 
 fn main() {
   system.private_file_modes()  // so that this machine's other users can't read what it saves

@@ -8,6 +8,7 @@ import ./account { joined }
 import ./dealing
 import ./games
 import ./hosting { hosted }
+import ./trading
 
 pub data Party { id: Text, clients: List<TestClient> }
 
@@ -35,3 +36,24 @@ pub fn Party.values(self, seat: Size) -> List<Int> {
   shown = @board((seat + 1) % @clients.size)
   (shown.players[seat].values else panic("a rival's values are hidden")).map(value => Int(value))
 }
+
+// Has whoever holds `given` offer it for `wanted`, and returns the offer's turn.
+pub fn Party.offer(self, given: Size, wanted: Size) -> Size {
+  Board { holders, turn, .. } = @board()
+  @clients[holders[given]].send(Server.trading.propose(@id, turn, given, holders[wanted], wanted))
+  turn
+}
+
+// Makes that offer, and has it accepted.
+pub fn Party.swap(self, given: Size, wanted: Size) {
+  turn = @offer(given, wanted)
+  @clients[@board().holders[wanted]].send(Server.trading.accept(@id, turn))
+}
+
+pub fn Party.pass_until(self, end: Int) {
+  for turn in @board().turn..end {
+    @clients[turn % @clients.size].send(Server.trading.pass(@id, turn))
+  }
+}
+
+pub fn Party.pass_to_the_end(self) { @pass_until(6 * @clients.size) }

@@ -1,0 +1,60 @@
+// The moves of the game. The seat always comes from who is signed in, and never from the page.
+import calls
+import server/backend { Tx, User }
+import ../share/terms { Swap }
+import ./access
+import ./market { Market, Refusal }
+import ./state { State }
+
+// The swap names its responder, so an offer can't go to someone who has only just got the object.
+export mutation propose(
+  user: User,
+  edit db: State,
+  edit tx: Tx,
+  id: Text,
+  turn: Int,
+  given: Size,
+  responder: Size,
+  wanted: Size,
+) {
+  make_move(edit db, user, tx.now, id, (edit market, seat) => {
+    market.propose(Swap { proposer: seat, given, responder, wanted }, turn)
+  })
+}
+
+export mutation pass(user: User, edit db: State, edit tx: Tx, id: Text, turn: Int) {
+  make_move(edit db, user, tx.now, id, (edit market, seat) => market.pass(seat, turn))
+}
+
+export mutation accept(user: User, edit db: State, edit tx: Tx, id: Text, turn: Int) {
+  access.Sitting { game, play, .. } = access.sitting(db, user, id)
+  at = play.market.find_open(turn) catch refusal { fail calls.invalid(refusal.message) }
+  Swap { proposer, given, responder, wanted } = play.market.offers[at].swap
+  for_proposer = access.verdict(db, id, game.players[proposer], given, wanted)
+  for_responder = access.verdict(db, id, game.players[responder], wanted, given)
+  make_move(edit db, user, tx.now, id, (edit market, seat) => {
+    market.accept(seat, turn, for_proposer, for_responder)
+  })
+}
+
+export mutation refuse(user: User, edit db: State, edit tx: Tx, id: Text, turn: Int) {
+  make_move(edit db, user, tx.now, id, (edit market, seat) => market.refuse(seat, turn))
+}
+
+export mutation withdraw(user: User, edit db: State, edit tx: Tx, id: Text, turn: Int) {
+  make_move(edit db, user, tx.now, id, (edit market, seat) => market.withdraw(seat, turn))
+}
+
+fn make_move(
+  edit db: State,
+  user: User,
+  now: Moment,
+  id: Str,
+  move: fn(edit Market, Size) fails Refusal,
+) {
+  sitting = access.sitting(db, user, id)
+  var play = copy sitting.play
+  move(edit play.market, sitting.seat) catch refusal { fail calls.invalid(refusal.message) }
+  if play.market.turn != sitting.play.market.turn { play.turn_began = now }
+  db.plays.put(id, play)
+}
