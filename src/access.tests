@@ -1,5 +1,5 @@
 import server/access_test { Customer }
-import server/scenarios { TestClient, anonymous }
+import server/scenarios { TestClient, anonymous, wait }
 import server/two_worlds
 import ../share/setup { Setup }
 import ./account { joined, signed_in }
@@ -73,6 +73,8 @@ fn set_up_games(name: Str, host: TestClient, friend: TestClient, leaver: TestCli
   party.swap(0, 2)
   party.clients[0].send(Server.trading.refuse(party.id, party.offer(3, 1)))
   party.clients[0].send(Server.trading.withdraw(party.id, party.offer(1, 3)))
-  party.pass_until(4)
+  party.pass_until(5)
+  wait(2m)
+  party.clients[0].send(Server.trading.move_on(party.id, 5))
   _ = party.offer(1, 3)
 }

@@ -8,6 +8,9 @@ pub type SeatCount = Int where min_players <= it <= max_players
 pub table Refusal | message: Str {
   not_your_turn   | "It isn't your turn."
   turn_is_over    | "That turn is already over."
+  own_turn        | "It's your own turn. Make an offer, or pass."
+  too_soon        | "Their time isn't up yet."
+  game_is_over    | "The game is over."
   not_a_swap      | "Offer one of your own objects for one of a rival's."
   changed_hands   | "One of those objects has just changed hands."
   already_offered | "That swap is already on offer."
@@ -25,6 +28,7 @@ pub type Market {
   pub readonly holders: List<Size>,
   pub readonly turn: Size = 0,
   pub readonly offers: List<Offer> = [],
+  pub readonly skipped_turns: List<Size> = [],
 }
   // Everyone holds exactly two objects.
   claim @holders.size == @seats * 2
@@ -110,6 +114,25 @@ pub fn Market.propose(edit self, swap: Swap, turn: Int) {
 
   @offers.push(Offer { turn: @turn, swap, status: :open })
   @turn += 1
+}
+
+// Goes on without someone who is late. That skips their turn, or ends the last call.
+pub fn Market.move_on(edit self, seat: Int, turn: Int, is_overdue: Bool) {
+  if @phase() is :over { fail Refusal.game_is_over }
+  if turn != @turn { fail Refusal.turn_is_over }
+  if @mover() == seat { fail Refusal.own_turn }
+  if not is_overdue { fail Refusal.too_soon }
+
+  if @phase() is :taking_turns {
+    @skipped_turns.push(@turn)
+    @turn += 1
+  } else {
+    @offers = @offers.map(offer => if offer.is_open() {
+      Offer { ..offer, status: :expired }
+    } else {
+      offer
+    })
+  }
 }
 
 // ## Answering an offer

@@ -4,10 +4,11 @@ import calls { Seen }
 import test_tabs { BrowserTab }
 import server/scenarios { TestClient }
 import ../share/board { Board }
+import ../share/setup { Pace, Setup }
 import ./account { joined }
 import ./dealing
 import ./games
-import ./hosting { hosted }
+import ./hosting { attic, hosted }
 import ./trading
 
 pub data Party { id: Text, clients: List<TestClient> }
@@ -19,8 +20,8 @@ pub fn board_of(client: TestClient, id: Str) -> Board {
 
 pub fn party_of_three() -> Party { dealt_to(["Ann", "Bo", "Cy"].map(name => joined(name))) }
 
-pub fn dealt_to(clients: [TestClient]) -> Party {
-  game = hosted(clients[0], clients[1..])
+pub fn dealt_to(clients: [TestClient], pace: Pace = :live) -> Party {
+  game = hosted(clients[0], clients[1..], Setup { ..attic, pace })
   clients[0].send(Server.dealing.deal(Seen.of(game)))
   var seated = clients.map(client => copy client)
   for client in clients { seated[board_of(client, game.id).my_seat] = client }

@@ -36,6 +36,8 @@ pub GameIndexes is store.Indexes<Text, Game> {
 // A game gets one of these at the deal.
 pub data Play { market: Market, turn_began: Moment }
 
+pub fn Play.is_overdue(self, pace: Pace, now: Moment) -> Bool { now >= @turn_began + pace.patience }
+
 pub type State {
   // By user id. Show these to others, and not email addresses.
   pub names: store.Table<Text, UserName> = store.Table(),

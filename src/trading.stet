@@ -1,6 +1,6 @@
 // The moves of the game. The seat always comes from who is signed in, and never from the page.
 import calls
-import server/backend { Tx, User }
+import server/backend { Now, Tx, User }
 import ../share/terms { Swap }
 import ./access
 import ./market { Market, Refusal }
@@ -43,6 +43,17 @@ export mutation refuse(user: User, edit db: State, edit tx: Tx, id: Text, turn: 
 
 export mutation withdraw(user: User, edit db: State, edit tx: Tx, id: Text, turn: Int) {
   make_move(edit db, user, tx.now, id, (edit market, seat) => market.withdraw(seat, turn))
+}
+
+// The server's clock decides this, since a player's may be wrong.
+export query is_overdue(user: User, db: State, now: Now, id: Text) -> Bool {
+  access.Sitting { game, play, .. } = access.sitting(db, user, id)
+  play.is_overdue(game.pace, now)
+}
+
+export mutation move_on(user: User, edit db: State, edit tx: Tx, id: Text, turn: Int) {
+  is_late = is_overdue(user, db, tx.now, id)
+  make_move(edit db, user, tx.now, id, (edit market, seat) => market.move_on(seat, turn, is_late))
 }
 
 fn make_move(

@@ -1,8 +1,9 @@
 import tasks
-import server/scenarios { kill, start }
+import server/scenarios { kill, start, wait }
+import ../share/setup { Pace }
 import ./account { joined }
 import ./main { play }
-import ./party { party_of_three }
+import ./party { dealt_to, party_of_three }
 
 test "a verdict compares each trader's own two values" with scenarios {
   play(() => {
@@ -98,5 +99,37 @@ test "a game is just as it was after a restart" with scenarios {
     kill()
     start([])
     expect [0, 1, 2].map(seat => party.board(seat)) == before
+  })
+}
+
+test "a turn can be skipped only once its time is up, and two presses skip just one"
+    with scenarios {
+  play(() => {
+    (pace, patience) = each((Pace.live, 2m), (Pace.relaxed, 24h))
+    party = dealt_to(["Ann", "Bo", "Cy"].map(name => joined(name)), pace)
+    skipping = Server.trading.move_on(party.id, 0)
+    wait(patience - 5s)
+    expect party.clients[1].send(skipping) fails e and e.message == "Their time isn't up yet."
+    wait(5s)
+    expect party.clients[0].send(skipping) fails e and e.message.starts_with("It's your own turn")
+    party.clients[1].send(skipping)
+    expect party.clients[2].send(skipping) fails e and e.message == "That turn is already over."
+    expect party.clients[2].send(Server.trading.move_on(party.id, 1)) fails e
+      and e.message == "Their time isn't up yet."
+  })
+}
+
+test "an offer that nobody answers can't keep a game from ending" with scenarios {
+  play(() => {
+    party = party_of_three()
+    turn = party.offer(0, 2)
+    party.pass_to_the_end()
+    ending = Server.trading.move_on(party.id, 18)
+    expect party.clients[2].send(ending) fails e and e.message == "Their time isn't up yet."
+    wait(2m)
+    party.clients[2].send(ending)
+    expect party.board().phase is :over and party.board().offers[0].status is :expired
+    expect party.clients[1].send(Server.trading.accept(party.id, turn)) fails e
+      and e.message == "That offer is no longer open."
   })
 }
