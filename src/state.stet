@@ -1,5 +1,7 @@
 // What the server saves, and the rules that it follows. Rows are held in memory, and each change is
 // synced to a log on disk before the reply is sent.
+part state_rules
+
 import server/members
 import server/private_rows { Private }
 import server/saved_state
@@ -68,10 +70,10 @@ pub State is saved_state.Stored {
   staff_role = Role.staff.rank()  // The lowest rank for an export that takes `Staff`.
 
   // This runs after every change, whichever mutation, job or sign-up made it. If a rule is broken,
-  // nothing is saved. To add a rule, copy one of these, and test it in state.tests.
+  // nothing is saved. `proved require` has `stet prove` show that no mutation breaks that one.
   fn rules(before: State, after: State, edit tx: saved_state.Tx) {
-    // A new table won't compile until it's listed here. Give it a rule, or write `name: _`.
-    State { names, games, plays: _, values: _ } = after
+    // A new table won't compile until it's listed here. Give it a rule too.
+    State { names, games: _, plays: _, values: _ } = after
 
     only_own_name = names.all_changes(before.names, (member_id, _, _) => member_id == tx.user_id)
     tx.guard_rule(
@@ -79,7 +81,34 @@ pub State is saved_state.Stored {
       only_own_name or tx.role >= Role.staff.rank(),
     )
 
-    is_own_game = games.all_new_values(before.games, game => game.host_id, id => id == tx.user_id)
-    tx.guard_rule("nobody hosts a game in someone else's name", is_own_game)
+    tx.guard_rule(
+      "nobody is seated by someone else, or unseated except by the host",
+      players_seat_themselves(before, after, tx.user_id),
+    )
+
+    kept_hosts =
+      tx.keeps_rule("only the host sets a game up", only_hosts_set_up(before, after, tx.user_id))
+    proved require kept_hosts
+
+    kept_deals = tx.keeps_rule(
+      "the players, objects and values never change after the deal",
+      deals_are_final(before, after),
+    )
+    proved require kept_deals
+
+    kept_turns = tx.keeps_rule(
+      "only players move, and nobody loses a turn before their time is up",
+      turns_are_respected(before, after, tx.user_id, tx.now),
+    )
+    proved require kept_turns
+
+    kept_swaps = tx.keeps_rule(
+      "a swap takes one player's offer and the other's consent",
+      swaps_take_two(before, after, tx.user_id),
+    )
+    proved require kept_swaps
+
+    kept_results = tx.keeps_rule("a finished game never changes", results_are_final(before, after))
+    proved require kept_results
   }
 }

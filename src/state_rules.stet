@@ -1,0 +1,65 @@
+// What each rule in `State.rules` tests. They don't use the mutations' own checks, so that one slip
+// can't be in both.
+part of state
+
+inline fn only_hosts_set_up(before: State, after: State, user_id: Str) -> Bool {
+  after.games.all_changes(before.games, (_, old_game, new_game) => match (old_game, new_game) {
+    (some(was), some(now)) => was.host_id == now.host_id
+      and (was.host_id == user_id or now == Game { ..was, players: now.players })
+    (some(game), none) | (none, some(game)) => game.host_id == user_id
+    (none, none) => true
+  })
+}
+
+inline fn players_seat_themselves(before: State, after: State, user_id: Str) -> Bool {
+  after.games.all_changes(before.games, (_, old_game, new_game) => {
+    game = new_game else return true
+    was = old_game else return game.players.all(id => id == user_id)
+    game.players.all(id => id == user_id or was.players.has(id))
+      and (was.host_id == user_id or was.players.all(id => id == user_id or game.players.has(id)))
+  })
+}
+
+inline fn deals_are_final(before: State, after: State) -> Bool {
+  after.games.all_changes(before.games, (id, was, _) => was is none or not before.plays.has(id))
+    and after.values.all_changes(before.values, (key, _, _) => not before.plays.has(key.0))
+    and after.plays.all_changes(before.plays, (_, _, new_play) => new_play is not none)
+}
+
+inline fn results_are_final(before: State, after: State) -> Bool {
+  after.plays.all_changes(before.plays, (_, old_play, new_play) => {
+    was = old_play else return true
+    was.market.phase() is not :over or new_play?.market == was.market
+  })
+}
+
+inline fn turns_are_respected(before: State, after: State, user_id: Str, time: Moment) -> Bool {
+  after.plays.all_changes(before.plays, (id, old_play, new_play) => {
+    game = before.games.get(id) else return false
+    (some(was), some(now)) = (old_play, new_play) else return game.host_id == user_id
+    seat = game.players.find(user_id) else return false
+    now.market.turn == was.market.turn
+      or (now.market.turn - 1 == was.market.turn
+        and (seat == was.market.turn % was.market.seats
+          or time >= was.turn_began + game.pace.patience))
+  })
+}
+
+// A new offer has to be the user's own, and an object only moves by an offer that was made to them.
+inline fn swaps_take_two(before: State, after: State, user_id: Str) -> Bool {
+  after.plays.all_changes(before.plays, (id, old_play, new_play) => {
+    (some(was), some(now)) = (old_play, new_play) else return true
+    game = before.games.get(id) else return false
+    seat = game.players.find(user_id) else return false
+    is_own_offer = now.market.offers.size == was.market.offers.size
+      or (now.market.offers.size == was.market.offers.size + 1
+        and now.market.offers[was.market.offers.size].swap.proposer == seat)
+    is_agreed = now.market.holders == was.market.holders or was.market.offers.any(offer => {
+      offer.status is :open
+        and offer.swap.responder == seat
+        and now.market.holders.get(offer.swap.given) == seat
+    })
+
+    is_own_offer and is_agreed
+  })
+}
