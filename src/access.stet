@@ -86,12 +86,23 @@ pub fn shown_values(db: State, user: User, id: Str, player_id: Str) -> List<Valu
 pub fn verdict(db: State, id: Str, player_id: Str, given: Size, received: Size) -> Verdict {
   stored = db.values.get((id, player_id)) else panic("the deal gives everyone values")
   values = stored.read(private_rows.read_as(player_id)) else panic("they own their values")
-  compare(values[given], values[received])
+  gain = values[received] - values[given]
+  if gain > 0 { :better } else if gain < 0 { :worse } else { :equal }
 }
 
-fn compare(given: Value, received: Value) -> Verdict {
-  claim (result is :better) == (received - given >= 1)
-  claim (result is :equal) == (received == given)
-
-  if received > given { :better } else if received < given { :worse } else { :equal }
+pub spec fn is_true_verdict(
+  db: State,
+  id: Str,
+  player_id: Str,
+  given: Size,
+  received: Size,
+  told: Verdict,
+) -> Bool {
+  stored = db.values.row((id, player_id)) else return false
+  values = stored.read(private_rows.read_as(player_id)) else return false
+  match told {
+    :better => values[received] > values[given]
+    :worse => values[received] < values[given]
+    :equal => values[received] == values[given]
+  }
 }

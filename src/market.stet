@@ -138,8 +138,10 @@ pub fn Market.move_on(edit self, seat: Int, turn: Int, is_overdue: Bool) {
 // ## Answering an offer
 
 // Returns the place in `offers` of the one that was made on `turn`.
+pub fn Market.find(self, turn: Int) -> Size? { @offers.find_where(offer => offer.turn == turn) }
+
 pub fn Market.find_open(self, turn: Int) -> Size {
-  at = @offers.find_where(offer => offer.turn == turn) else fail Refusal.no_such_offer
+  at = @find(turn) else fail Refusal.no_such_offer
   match @offers[at].status {
     :open => at
     :lapsed => fail Refusal.offer_lapsed
@@ -155,20 +157,26 @@ pub fn Market.accept(
   for_proposer: Verdict,
   for_responder: Verdict,
 ) {
-  // The objects of an open offer to this seat change places, and no others move.
-  claim if succeeds {
-    any offer in old @offers {
-      offer.turn == turn
-        and offer.status is :open
-        and offer.swap.responder == seat
-        and @holders[offer.swap.given] == seat
-        and @holders[offer.swap.wanted] == offer.swap.proposer
-        and every object, holder in old @holders {
-          object == offer.swap.given or object == offer.swap.wanted or @holders[object] == holder
-        }
-    }
-  } else {
-    self == old self
+  // The responder can accept an open offer at any time, and nobody else can.
+  spec found = (old self).find(turn)
+  claim succeeds
+    == (found is some(at)
+      and (old @offers)[at].status is :open
+      and (old @offers)[at].swap.responder == seat)
+  claim if fails { self == old self }
+
+  // The verdicts are recorded, the two objects change places, and no others move.
+  claim if succeeds and found is some(at) {
+    made = (old @offers)[at].swap
+    @offers[at].swap == made
+      and @offers[at].status is :accepted(outcome)
+      and outcome.for_proposer == for_proposer
+      and outcome.for_responder == for_responder
+      and @holders[made.given] == made.responder
+      and @holders[made.wanted] == made.proposer
+      and every object, holder in old @holders {
+        object == made.given or object == made.wanted or @holders[object] == holder
+      }
   }
 
   // Any other open offer lapses if either of its objects has changed hands, and otherwise stays.

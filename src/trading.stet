@@ -1,7 +1,7 @@
 // The moves of the game. The seat always comes from who is signed in, and never from the page.
 import calls
 import server/backend { Now, Tx, User }
-import ../share/terms { Swap }
+import ../share/terms { Offer, Swap }
 import ./access
 import ./market { Market, Refusal }
 import ./state { State }
@@ -27,6 +27,31 @@ export mutation pass(user: User, edit db: State, edit tx: Tx, id: Text, turn: In
 }
 
 export mutation accept(user: User, edit db: State, edit tx: Tx, id: Text, turn: Int) {
+  // The verdict that's saved for each trader follows from their own values for the two objects.
+  claim if succeeds {
+    db.games.row(id) is some(seated)
+      and (old db).plays.row(id) is some(was)
+      and was.market.find(turn) is some(place)
+      and db.plays.row(id) is some(saved)
+      and saved.market.offers[place] is Offer { swap, status: :accepted(outcome), .. }
+      and access.is_true_verdict(
+        old db,
+        id,
+        seated.players[swap.proposer],
+        swap.given,
+        swap.wanted,
+        outcome.for_proposer,
+      )
+      and access.is_true_verdict(
+        old db,
+        id,
+        user.id,
+        swap.wanted,
+        swap.given,
+        outcome.for_responder,
+      )
+  }
+
   access.Sitting { game, play, .. } = access.sitting(db, user, id)
   at = play.market.find_open(turn) catch refusal { fail calls.invalid(refusal.message) }
   Swap { proposer, given, responder, wanted } = play.market.offers[at].swap
