@@ -9,6 +9,8 @@
   --radius: 10px;
   --background: light-dark(#fbf6ec, #191512);
   --paper: light-dark(#f5ecdb, #2c251f);
+  --tag: #f6cf63;
+  --tag-ink: #3d2b00;
 }
 
 .awning::after {
@@ -23,11 +25,41 @@
 .brand { font-family: var(--font-heading); font-size: 1.2rem }
 main { overflow-wrap: anywhere }
 h1 { font-size: 2rem }
-h2 { font-size: 1.3rem }
+h2 { font-family: var(--font-heading); font-size: 1.35rem }
+form.card { max-width: none }
+.list > li { align-items: center; gap: .75rem }
+.flow > section:not(.card) { border-top: 1px solid var(--border) }
 .collection { min-height: 11rem }
+
+.picture::before { content: attr(data-picture) }
+.named { font-weight: 600 }
+.named .picture { margin-inline-end: .3em }
+
+.how-to-play {
+  display: grid;
+  grid-template-columns: repeat(auto-fit, minmax(min(24rem, 100%), 1fr));
+  gap: 1rem 2rem;
+  padding: 0;
+  list-style: none;
+  color: var(--muted-foreground);
+}
+.how-to-play li { position: relative; padding-inline-start: 2.6rem }
+.how-to-play li::before {
+  content: counter(list-item);
+  position: absolute;
+  inset-inline-start: 0;
+  width: 1.8rem;
+  border-radius: 50%;
+  background: var(--tag);
+  color: var(--tag-ink);
+  font: 700 1rem / 1.8rem var(--font-heading);
+  text-align: center;
+}
+.how-to-play strong { display: block; color: var(--foreground) }
 
 /* Before the deal */
 .invitation { align-items: center; justify-items: center; justify-content: center; text-align: center }
+.invitation > * { align-self: center; justify-self: center }
 .invite-code {
   padding: .5rem 1.25rem;
   border: 2px dashed var(--primary);
@@ -41,6 +73,21 @@ h2 { font-size: 1.3rem }
 .heap li { padding: .4rem .9rem; border-radius: 2rem; background: var(--paper) }
 
 /* Signing in */
+.welcome {
+  display: grid;
+  gap: 2rem 4rem;
+  align-content: center;
+  max-width: 68rem;
+  min-height: 100dvh;
+  margin-inline: auto;
+  padding: 2rem 1.25rem;
+}
+.welcome h1 { font-size: clamp(2rem, 5vw, 3rem) }
+.welcome .parade { font-size: clamp(1.6rem, 4vw, 2.4rem) }
+@media (min-width: 56rem) {
+  .welcome { grid-template-columns: 1fr 24rem }
+  .welcome-form { grid-row: span 2; align-self: center }
+}
 .sign-in { width: 100%; max-width: 24rem; margin-inline: auto }
 .signed-out { visibility: hidden }
 .sign-in-again { width: 26rem; border: 0; background: none; box-shadow: none }

@@ -9,6 +9,8 @@ import ../../share/setup { max_players }
 import ../../src/hosting
 import ../../src/lobby { Guest, Lobby }
 import ../../src/seating
+import ./how_to_play { HowToPlay }
+import ./pictures { Named }
 
 pub view LobbyView(game: Lobby) {
   <title>{game.title}</title>
@@ -41,9 +43,10 @@ pub view LobbyView(game: Lobby) {
       <h2>"The odds and ends"</h2>
       <p class="muted">"Everyone is dealt two of these at random. Any others sit the game out."</p>
       <ul class="heap">
-        for name in game.objects { <li>{name}</li> }
+        for name in game.objects { <li><Named name={name}/></li> }
       </ul>
     </section>
+    <section><h2>"How to play"</h2><HowToPlay/></section>
   </main>
 }
 
