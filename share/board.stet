@@ -47,7 +47,7 @@ pub fn dealt_hand(seat: Size) -> List<Size> {
 // ## Values
 // Each of these is none if that player's values are hidden.
 
-pub fn Board.value(self, seat: Size, object: Size) -> Value? {
+pub fn Board.value(self, seat: Size, object: Size) -> Int? {
   if @players[seat].values is some(values) { values[object] } else { none }
 }
 

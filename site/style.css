@@ -1,4 +1,5 @@
 @import "stet/look";
+@import "./board.css";
 
 /* The colors are a flea market's: a red awning, brown paper and yellow price tags. */
 @palette { color: #b8432a; gray: warm }
@@ -9,6 +10,7 @@
   --radius: 10px;
   --background: light-dark(#fbf6ec, #191512);
   --paper: light-dark(#f5ecdb, #2c251f);
+  --mystery: #5b4a9e;
   --tag: #f6cf63;
   --tag-ink: #3d2b00;
 }

@@ -1,5 +1,6 @@
 // One game.
 import ../../src/games
+import ./board_view { BoardView }
 import ./layout { Shell }
 import ./lobby_view { LobbyView }
 
@@ -8,6 +9,6 @@ view GameScreen(id: Text) at "/games/{id}" in Shell {
 
   match @game {
     :gathering(lobby) => <LobbyView game={lobby}/>
-    :dealt(board) => <h1>{board.title}</h1>
+    :dealt(board) => <BoardView game={board}/>
   }
 }

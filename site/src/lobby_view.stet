@@ -1,11 +1,13 @@
 // A game that hasn't been dealt yet.
 import avatar { Avatar }
 import browser
+import calls { Seen }
 import icons { Icon }
 import router
 import widgets/dialog
 import widgets/toasts
-import ../../share/setup { max_players }
+import ../../share/setup { deal_refusal, max_players }
+import ../../src/dealing
 import ../../src/hosting
 import ../../src/lobby { Guest, Lobby }
 import ../../src/seating
@@ -36,6 +38,7 @@ pub view LobbyView(game: Lobby) {
         <ul class="list">
           for guest in game.guests { <GuestRow game={game} guest={guest}/> }
         </ul>
+        if game.is_host { <DealButton game={game}/> } else { <p class="muted">"The host will deal once everyone is here."</p> }
       </section>
       <InvitationCard code={game.code}/>
     </div>
@@ -48,6 +51,15 @@ pub view LobbyView(game: Lobby) {
     </section>
     <section><h2>"How to play"</h2><HowToPlay/></section>
   </main>
+}
+
+view DealButton(game: Lobby) {
+  live refusal = deal_refusal(game.guests.size, game.objects.size)
+
+  <div class="row">
+    <button class="primary" disabled={@refusal is not none} on.click={await Server.dealing.deal(Seen.of(game))}>"Deal"</button>
+    <p class="muted">{@refusal else "Nobody can join after the deal."}</p>
+  </div>
 }
 
 view GuestRow(game: Lobby, guest: Guest) {

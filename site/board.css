@@ -1,0 +1,83 @@
+/* A game in play */
+.board { gap: 1.25rem }
+.board-columns, .board-columns > * { display: grid; grid-template-columns: minmax(0, 1fr); gap: 1rem; align-content: start }
+@media (min-width: 64rem) {
+  .board-columns { grid-template-columns: minmax(0, 1fr) 22rem }
+}
+@media (max-width: 63.99rem) {
+  .board-columns > * { display: contents }
+}
+
+.round-track { display: flex; align-items: center; gap: 4px }
+.round-track strong { margin-inline-end: .5rem }
+.pip { width: 1.3rem; height: .5rem; border-radius: 1rem; background: var(--border) }
+.pip.reached { background: var(--primary) }
+
+.stalls {
+  display: grid;
+  grid-template-columns: repeat(auto-fit, minmax(min(15rem, 100%), 1fr));
+  gap: .75rem;
+  padding: 0;
+  list-style: none;
+}
+.stall {
+  display: grid;
+  grid-template: auto 1fr / 1fr 1fr;
+  gap: .5rem;
+  padding: .7rem;
+  border: 1px solid var(--border);
+  border-radius: 1rem;
+  background: var(--card);
+}
+.stall.moving { border-color: var(--primary); box-shadow: 0 0 0 1px var(--primary) }
+.stall > header { display: flex; grid-column: span 2; align-items: center; gap: .5rem }
+.stall h2 { flex: 1; font-size: 1.15rem; line-height: 1.1 }
+.score { color: var(--muted-foreground); white-space: nowrap }
+.score strong { color: var(--foreground); font-size: 1.15rem }
+
+.tile {
+  position: relative;
+  display: flex;
+  flex-direction: column;
+  align-items: center;
+  justify-content: center;
+  gap: .1rem;
+  min-width: 0;
+  min-height: 7.5rem;
+  padding: .9rem .4rem .5rem;
+  border-radius: var(--radius);
+  background: var(--paper);
+  text-align: center;
+  white-space: normal;
+}
+.tile .picture { font-size: 2.4rem; line-height: 1.2 }
+.tile-name { font-weight: 600; line-height: 1.2 }
+.price-tag {
+  position: absolute;
+  top: .35rem;
+  right: -.2rem;
+  min-width: 2.4rem;
+  padding: .1rem .4rem .1rem .9rem;
+  clip-path: polygon(.6rem 0, 100% 0, 100% 100%, .6rem 100%, 0 50%);
+  background: radial-gradient(circle at .55rem 50%, var(--paper) 2px, var(--tag) 2.5px);
+  color: var(--tag-ink);
+  font-weight: 700;
+  rotate: 8deg;
+}
+.mine .price-tag { --tag: var(--mystery); --tag-ink: white }
+@media (prefers-reduced-motion: no-preference) {
+  .tile { animation: arrive .35s ease-out }
+}
+@keyframes arrive { from { scale: .85 } }
+
+.price-list td { padding-block: .25rem }
+.price {
+  display: inline-block;
+  width: 2.5rem;
+  border-radius: 1rem;
+  background: color-mix(in oklab, light-dark(#f3b52c, #8a6100) var(--heat), transparent);
+  font-variant-numeric: tabular-nums;
+  line-height: 1.7rem;
+  text-align: center;
+}
+.price.held { outline: 2px solid var(--foreground); outline-offset: -1px; font-weight: 700 }

@@ -1,0 +1,49 @@
+// A game in play.
+import icons { Icon }
+import widgets/dialog
+import ../../share/board { Board }
+import ../../share/terms { rounds }
+import ./how_to_play { HowToPlay }
+import ./price_list { PriceList }
+import ./stalls { Stalls }
+
+pub view BoardView(game: Board) {
+  <title>{if game.is_waiting_for_me() { "Your move · {game.title}" } else { game.title }}</title>
+  <main class="flow board">
+    <header>
+      <h1>{game.title}</h1>
+      <RoundTrack game={game}/>
+      <HelpButton/>
+    </header>
+    <div class="board-columns">
+      <div>
+        <Stalls game={game}/>
+        <PriceList game={game}/>
+      </div>
+    </div>
+  </main>
+}
+
+view RoundTrack(game: Board) {
+  <p class="round-track">
+    <strong>
+      if game.phase is :last_call { "Last call" } else { "Round {game.round()} of {rounds}" }
+    </strong>
+    for round in 1..=rounds { <span class="pip" class.reached={round <= game.round()}></span> }
+  </p>
+}
+
+view HelpButton() {
+  var is_open = false
+
+  <button class="ghost icon" aria-label="How to play" on.click={@is_open = true}><Icon name={icons.circle_question_mark}/></button>
+  if @is_open {
+    <dialog.Dialog aria-label="The rules" on.close={@is_open = false}>
+      <div class="stack">
+        <h2>"How to play"</h2>
+        <HowToPlay/>
+        <button on.click={@is_open = false}>"Back to the game"</button>
+      </div>
+    </dialog.Dialog>
+  }
+}

@@ -1,0 +1,61 @@
+// What a player reads on the board, compared with what their rivals are sent.
+import test_tabs { css }
+import server/scenarios { becomes_true }
+import ./account { joined }
+import ./hosting { hosted }
+import ./main { play }
+import ./party { party_of_three }
+import ./seating
+
+with scenarios
+
+test "the host deals once a friend has come, and both see the board" with test_tabs {
+  play(() => {
+    (ann, bo) = (joined("Ann"), joined("Bo"))
+    game = hosted(ann)
+    host_tab = ann.open_tab("/games/{game.id}")
+    expect host_tab.is_disabled("Deal")
+
+    _ = bo.send(Server.seating.sit_down(game.code))
+    tab = bo.open_tab("/games/{game.id}")
+    expect not tab.is_visible("Deal") and becomes_true(2s, () => host_tab.is_enabled("Deal"))
+    host_tab.click("Deal")
+    expect becomes_true(2s, () => tab.is_visible("Round 1 of 6"))
+    expect host_tab.count(css(".tile")) == 4 and tab.count(css(".price-list .named")) == 4
+  })
+}
+
+test "the stalls have each rival's prices and total, and none of your own" with test_tabs {
+  play(() => {
+    party = party_of_three()
+    party.swap(0, 4)
+    party.pass_until(3)
+    (tab, names, objects) = (party.tab(1), party.names(), party.board().objects)
+    (first, third) = (party.values(0), party.values(2))
+
+    expect tab.is_visible("Round 2 of 6") and tab.count(css(".pip.reached")) == 2
+    expect tab.texts(css(".stall h2")) == [names[0], "You", names[2]]
+    expect tab.texts(css(".moving h2")) == [names[0]]
+    expect tab.texts(css(".tile-name")) == [1, 4, 2, 3, 0, 5].map(object => objects[object])
+    expect tab.texts(css(".price-tag")).join(" ")
+      == "{first[1]} {first[4]} ? ? {third[0]} {third[5]}"
+    expect tab.texts(css(".score strong")).join(" ")
+      == "{first[1] + first[4]} ? {third[0] + third[5]}"
+  })
+}
+
+test "the price list has every rival's value, and sorts by one of them" with test_tabs {
+  play(() => {
+    party = party_of_three()
+    (tab, objects) = (party.tab(1), party.board().objects)
+    (first, third) = (party.values(0), party.values(2))
+    tab.click(css("th button", text: party.names()[2]))
+
+    order = [0, 1, 2, 3, 4, 5].sorted_by(object => (third[object], objects[object][..]))
+    expect tab.texts(css(".price-list .named")) == order.map(object => objects[object])
+    expect tab.texts(css(".price")).join(" ")
+      == order.map(object => "? {first[object]} {third[object]}").join(" ")
+    expect tab.texts(css(".price.held"))
+      == order.map(object => ["{first[object]}", "?", "{third[object]}"][object / 2])
+  })
+}
