@@ -1,5 +1,6 @@
 /* A game in play */
 .board { gap: 1.25rem }
+.board :is(h2, h3, p, ul, ol, dl) { margin: 0 }
 .board-columns, .board-columns > * { display: grid; grid-template-columns: minmax(0, 1fr); gap: 1rem; align-content: start }
 @media (min-width: 64rem) {
   .board-columns { grid-template-columns: minmax(0, 1fr) 22rem }
@@ -12,6 +13,27 @@
 .round-track strong { margin-inline-end: .5rem }
 .pip { width: 1.3rem; height: .5rem; border-radius: 1rem; background: var(--border) }
 .pip.reached { background: var(--primary) }
+
+.turn-bar {
+  display: flex;
+  flex-wrap: wrap;
+  align-items: center;
+  justify-content: space-between;
+  gap: .5rem 1rem;
+  min-height: 6.5rem;
+  padding: .6rem 1.2rem;
+  border: 1px solid transparent;
+  border-radius: 1rem;
+  background: var(--paper);
+}
+.turn-bar.my-turn {
+  position: sticky;
+  top: 4.2rem;
+  z-index: 5;
+  border-color: var(--tag);
+  background: light-dark(#fdf0c6, #3a2f14);
+  box-shadow: 0 4px 14px #0002;
+}
 
 .stalls {
   display: grid;
@@ -44,12 +66,16 @@
   gap: .1rem;
   min-width: 0;
   min-height: 7.5rem;
-  padding: .9rem .4rem .5rem;
+  padding: 1.2rem .4rem 1.4rem;
   border-radius: var(--radius);
   background: var(--paper);
   text-align: center;
   white-space: normal;
 }
+.tile:disabled { opacity: 1; color: inherit; cursor: default }
+.tile:enabled:hover { box-shadow: 0 0 0 2px var(--tag) }
+.tile:enabled[aria-pressed=true] { box-shadow: 0 0 0 3px var(--primary) }
+.lure { position: absolute; bottom: .2rem }
 .tile .picture { font-size: 2.4rem; line-height: 1.2 }
 .tile-name { font-weight: 600; line-height: 1.2 }
 .price-tag {
@@ -81,3 +107,15 @@
   text-align: center;
 }
 .price.held { outline: 2px solid var(--foreground); outline-offset: -1px; font-weight: 700 }
+
+/* On a phone, open offers come before the stalls. */
+.open-offers.has-offers { order: -1 }
+.offer { display: grid; gap: .35rem; justify-items: start; padding: .75rem; border: 1px solid var(--border); border-radius: var(--radius) }
+.offer h3 { color: var(--muted-foreground); font-size: 1em; font-weight: 400 }
+.offer.to-me { gap: .6rem; justify-items: center; border: 2px solid var(--primary) }
+.offer.to-me h3 { color: inherit; font-weight: 700 }
+.barter { display: grid; grid-template-columns: 1fr 1fr; gap: .5rem; width: 100%; text-align: center }
+.barter > div { display: block; padding: .4rem; border-radius: var(--radius); background: var(--paper) }
+.barter .picture { display: block; margin: 0; font-size: 1.9rem }
+.gains { display: flex; flex-wrap: wrap; gap: .3rem }
+.badge.unknown { background: var(--mystery); color: white }

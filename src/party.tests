@@ -58,3 +58,12 @@ pub fn Party.pass_until(self, end: Int) {
 }
 
 pub fn Party.pass_to_the_end(self) { @pass_until(6 * @clients.size) }
+
+// What the page should say that a player stands to gain, as in "Bo +3".
+pub fn Party.gain_badge(self, seat: Size, given: Size, received: Size) -> Text {
+  "{@names()[seat]} {with_sign(@values(seat)[received] - @values(seat)[given])}"
+}
+
+pub fn with_sign(number: Int) -> Text {
+  if number == 0 { "±0" } else { "+{number}".replace("+-", "−") }
+}

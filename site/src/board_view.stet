@@ -4,10 +4,14 @@ import widgets/dialog
 import ../../share/board { Board }
 import ../../share/terms { rounds }
 import ./how_to_play { HowToPlay }
+import ./open_offers { OpenOffers }
 import ./price_list { PriceList }
-import ./stalls { Stalls }
+import ./stalls { Picks, Stalls }
+import ./turn_bar { TurnBar }
 
 pub view BoardView(game: Board) {
+  var picks = Picks {}
+
   <title>{if game.is_waiting_for_me() { "Your move · {game.title}" } else { game.title }}</title>
   <main class="flow board">
     <header>
@@ -17,8 +21,12 @@ pub view BoardView(game: Board) {
     </header>
     <div class="board-columns">
       <div>
-        <Stalls game={game}/>
+        <TurnBar game={game} picks={edit @picks}/>
+        <Stalls game={game} picks={edit @picks}/>
         <PriceList game={game}/>
+      </div>
+      <div>
+        <OpenOffers game={game}/>
       </div>
     </div>
   </main>

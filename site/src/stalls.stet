@@ -1,10 +1,26 @@
 // Each player's stall, in the order of play, with the two objects that they hold.
 import avatar { Avatar }
 import ../../share/board { Board }
+import ../../share/terms { Swap }
 import ./pictures { Picture }
-import ./wording { figure, who }
+import ./wording { figure, signed, who }
 
-pub view Stalls(game: Board) {
+// The objects that a player has picked for their next offer. The rival's comes with their seat.
+pub data Picks { given: Size? = none, wanted: (Size, Size)? = none }
+
+// A pick stops counting if its object changes hands.
+fn Picks.own(self, game: Board) -> Size? {
+  given = try @given
+  if game.is_my_turn() and game.holders[given] == game.my_seat { given } else { none }
+}
+
+pub fn Picks.swap(self, game: Board) -> Swap? {
+  (responder, wanted) = try @wanted
+  if game.holders[wanted] != responder { return none }
+  Swap { proposer: game.my_seat, given: try @own(game), responder, wanted }
+}
+
+pub view Stalls(game: Board, edit picks: Picks) {
   <ul class="stalls">
     for seat in game.seats() {
       <li class="stall" class.mine={seat == game.my_seat} class.moving={game.mover == seat}>
@@ -13,17 +29,31 @@ pub view Stalls(game: Board) {
           <h2>{who(game, seat)}</h2>
           <span class="score">"Total " <strong>{figure(game.score(seat))}</strong></span>
         </header>
-        for object in game.hand(seat) { <Tile game={game} seat={seat} object={object}/> }
+        for object in game.hand(seat) { <Tile game={game} seat={seat} object={object} picks={edit @picks}/> }
       </li>
     }
   </ul>
 }
 
 // The price tag has what the object is worth to whoever holds it.
-view Tile(game: Board, seat: Size, object: Size) {
-  <div class="tile">
+view Tile(game: Board, seat: Size, object: Size, edit picks: Picks) {
+  live is_mine = seat == game.my_seat
+  live is_picked = if @is_mine { @picks.given == object } else { @picks.wanted == (seat, object) }
+
+  fn toggle() {
+    if @is_mine {
+      @picks.given = if @is_picked { none } else { object }
+    } else {
+      @picks.wanted = if @is_picked { none } else { (seat, object) }
+    }
+  }
+
+  <button class="plain tile" disabled={not game.is_my_turn()} aria-pressed={@is_picked and game.is_my_turn()} on.click={toggle()}>
     <Picture name={game.objects[object]}/>
     <span class="tile-name">{game.objects[object]}</span>
     <span class="price-tag">{figure(game.value(seat, object))}</span>
-  </div>
+    if @picks.own(game) is some(offered) and game.gain(seat, object, offered) is some(gain) {
+      <small class="lure" class.success={gain > 0} class.danger={gain < 0}>"{signed(gain)} for them"</small>
+    }
+  </button>
 }

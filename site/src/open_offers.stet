@@ -1,0 +1,53 @@
+// The offers that are waiting for an answer.
+import ../../share/board { Board }
+import ../../share/terms { Offer }
+import ../../src/trading
+import ./pictures { Named }
+import ./swap_views { Gains, SwapLine }
+import ./wording { who }
+
+pub view OpenOffers(game: Board) {
+  live offers = game.open_offers().sorted_by(offer => offer.swap.responder != game.my_seat)
+
+  <section class="card stack open-offers" class.has-offers={not @offers.is_empty()}>
+    <h2>"On offer"</h2>
+    if @offers.is_empty() { <p class="muted">"Nothing is on offer just now."</p> }
+    for offer in @offers {
+      if offer.swap.responder == game.my_seat {
+        <OfferToMe game={game} offer={offer}/>
+      } else {
+        <OfferToRival game={game} offer={offer}/>
+      }
+    }
+  </section>
+}
+
+view OfferToMe(game: Board, offer: Offer) {
+  <article class="offer to-me">
+    <h3>"{who(game, offer.swap.proposer)} has an offer for you"</h3>
+    <dl class="barter">
+      <div><dt>"You give"</dt><dd><Named name={game.objects[offer.swap.wanted]}/></dd></div>
+      <div><dt>"You get"</dt><dd><Named name={game.objects[offer.swap.given]}/></dd></div>
+    </dl>
+    <Gains game={game} swap={offer.swap}/>
+    <div class="row">
+      <button class="primary" aria-label="Accept {summary(game, offer)}" on.click={await Server.trading.accept(game.id, offer.turn)}>"Accept"</button>
+      <button aria-label="Refuse {summary(game, offer)}" on.click={await Server.trading.refuse(game.id, offer.turn)}>"Refuse"</button>
+    </div>
+  </article>
+}
+
+view OfferToRival(game: Board, offer: Offer) {
+  <article class="offer">
+    <h3>"{who(game, offer.swap.proposer)} offered {who(game, offer.swap.responder)}"</h3>
+    <SwapLine game={game} swap={offer.swap}/>
+    <Gains game={game} swap={offer.swap}/>
+    if offer.swap.proposer == game.my_seat {
+      <button class="small" aria-label="Withdraw {summary(game, offer)}" on.click={await Server.trading.withdraw(game.id, offer.turn)}>"Withdraw"</button>
+    }
+  </article>
+}
+
+fn summary(game: Board, offer: Offer) -> Text {
+  "{game.objects[offer.swap.given]} for {game.objects[offer.swap.wanted]}"
+}

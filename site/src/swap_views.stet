@@ -1,0 +1,25 @@
+// How a swap is shown, whether it's planned, on offer or past.
+import ../../share/board { Board }
+import ../../share/terms { Swap }
+import ./pictures { Named }
+import ./wording { signed, who }
+
+pub view SwapLine(game: Board, swap: Swap) {
+  <p class="swap-line"><Named name={game.objects[swap.given]}/>" for "<Named name={game.objects[swap.wanted]}/></p>
+}
+
+// What each side stands to gain, as far as the viewer may know.
+pub view Gains(game: Board, swap: Swap) {
+  <p class="gains">
+    <Gain game={game} seat={swap.proposer} given={swap.given} received={swap.wanted}/>
+    <Gain game={game} seat={swap.responder} given={swap.wanted} received={swap.given}/>
+  </p>
+}
+
+view Gain(game: Board, seat: Size, given: Size, received: Size) {
+  if game.gain(seat, given, received) is some(gain) {
+    <span class="badge" class.success={gain > 0} class.danger={gain < 0}>"{who(game, seat)} {signed(gain)}"</span>
+  } else {
+    <span class="badge unknown">"You ?"</span>
+  }
+}

@@ -1,0 +1,59 @@
+// Says whose turn it is, and has the buttons for taking one.
+import ../../share/board { Board }
+import ../../share/terms { Swap }
+import ../../src/trading
+import ./stalls { Picks }
+import ./swap_views { Gains, SwapLine }
+
+pub view TurnBar(game: Board, edit picks: Picks) {
+  live is_overdue = Server.trading.is_overdue(game.id)
+
+  <div class="turn-bar" class.my-turn={game.is_my_turn()}>
+    if game.is_my_turn() {
+      <MyTurn game={game} picks={edit @picks} is_overdue={@is_overdue == true}/>
+    } else {
+      <Waiting game={game} is_overdue={@is_overdue == true}/>
+    }
+  </div>
+}
+
+view MyTurn(game: Board, edit picks: Picks, is_overdue: Bool) {
+  live planned = @picks.swap(game)
+
+  fn propose(swap: Swap) {
+    await Server.trading.propose(game.id, game.turn, swap.given, swap.responder, swap.wanted)
+    @picks = Picks {}
+  }
+
+  <div role="status">
+    <h2>"Your turn"</h2>
+    if @planned is some(swap) {
+      <SwapLine game={game} swap={swap}/>
+      <Gains game={game} swap={swap}/>
+    } else {
+      <p>"Pick one of your objects and one of a rival's."</p>
+    }
+    if is_overdue { <p class="danger">"Your time is up, so the others may skip you."</p> }
+  </div>
+  <div class="row">
+    <button class="primary" disabled={@planned is none} on.click={if @planned is some(swap) { await propose(swap) }}>"Offer this swap"</button>
+    <button on.click={await Server.trading.pass(game.id, game.turn); @picks = Picks {}}>"Pass"</button>
+  </div>
+}
+
+view Waiting(game: Board, is_overdue: Bool) {
+  <div role="status">
+    if game.mover is some(seat) {
+      <h2>"{game.players[seat].name}'s turn"</h2>
+      <p>"Watch what they offer. They know what you like."</p>
+    } else {
+      <h2>"No turns are left"</h2>
+      <p>"The game ends once every open offer has been answered."</p>
+    }
+  </div>
+  if is_overdue {
+    <button on.click={await Server.trading.move_on(game.id, game.turn)}>
+      if game.mover is none { "End the game now" } else { "Skip their turn" }
+    </button>
+  }
+}

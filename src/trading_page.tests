@@ -1,0 +1,92 @@
+// Playing through the page.
+import test_tabs { css }
+import server/scenarios { becomes_true, wait }
+import ./main { play }
+import ./party { party_of_three, with_sign }
+import ./trading
+
+with scenarios
+
+test "a player picks two objects and offers them, and the rival accepts" with test_tabs {
+  play(() => {
+    party = party_of_three()
+    (first, second, third) = (party.tab(0), party.tab(1), party.tab(2))
+    (names, objects) = (party.names(), party.board().objects)
+    (first_gain, second_gain) = (party.gain_badge(0, 1, 2), party.gain_badge(1, 2, 1))
+    expect first.title() == "Your move · Attic" and first.is_disabled("Offer this swap")
+    expect second.is_visible("{names[0]}'s turn") and not second.is_visible("Pass")
+
+    for object in [0, 1, 4, 2] { first.click(css(".tile-name", text: objects[object])) }
+    expect first.texts(css(".turn-bar .badge")) == ["You ?", second_gain]
+    expect first.texts(css(".lure")) == [2, 3, 4, 5].map(object => {
+      "{with_sign(party.values(object / 2)[1] - party.values(object / 2)[object])} for them"
+    })
+
+    first.click("Offer this swap")
+
+    wait(2s)
+    expect third.texts(css(".offer .badge")) == [first_gain, second_gain]
+    expect third.count(css(".offer button")) == 0
+    expect second.texts(css(".offer .badge")) == [first_gain, "You ?"]
+    expect second.texts(css(".barter dt, .barter dd"))
+      == ["You give", objects[2], "You get", objects[1]]
+    second.click("Accept {objects[1]} for {objects[2]}")
+    expect party.board().holders == [0, 1, 0, 1, 2, 2]
+  })
+}
+
+test "one offer is refused, and another is withdrawn" with test_tabs {
+  play(() => {
+    party = party_of_three()
+    _ = (party.offer(0, 2), party.offer(3, 4))
+    (tab, objects) = (party.tab(1), party.board().objects)
+    tab.click("Refuse {objects[0]} for {objects[2]}")
+    wait(1s)
+    tab.click("Withdraw {objects[3]} for {objects[4]}")
+    expect party.board().offers.map(offer => offer.status) == [:refused, :withdrawn]
+    expect tab.is_visible("Nothing is on offer just now.")
+  })
+}
+
+test "a player whose acceptance is overtaken is told that the offer lapsed" with test_tabs {
+  play(() => {
+    party = party_of_three()
+    _ = (party.offer(0, 2), party.offer(2, 4))
+    (tab, objects) = (party.tab(1), party.board().objects)
+    tab.set_network(:late_request(2s), only: "/_calls/trading/accept")
+    tab.click("Accept {objects[0]} for {objects[2]}")
+    party.clients[2].send(Server.trading.accept(party.id, 1))
+    expect becomes_true(5s, () => tab.has_text(css("body"), "That offer has lapsed"))
+    expect party.board().holders == [0, 0, 2, 1, 1, 2]
+  })
+}
+
+test "a pass uses one turn, whatever the network does" with test_tabs {
+  play(() => {
+    party = party_of_three()
+    tab = party.tab(0)
+    tab.set_network(
+      each(:lost_request(1), :lost_reply(1), :repeat(5s)),
+      only: "/_calls/trading/pass",
+    )
+    tab.click("Pass")
+    wait(45s)
+    expect party.board().turn == 1 and tab.is_visible("{party.names()[1]}'s turn")
+  })
+}
+
+test "the page offers to go on without someone once their time is up" with test_tabs {
+  play(() => {
+    party = party_of_three()
+    _ = party.offer(0, 2)
+    party.pass_until(17)
+    tab = party.tab(0)
+    for label in ["Skip their turn", "End the game now"] {
+      expect not tab.is_visible(label)
+      wait(125s)
+      tab.click(label)
+    }
+
+    expect party.board().phase is :over
+  })
+}
