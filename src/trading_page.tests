@@ -3,7 +3,7 @@ import test_tabs { css }
 import server/scenarios { becomes_true, wait }
 import ./main { play }
 import ./party { party_of_three, with_sign }
-import ./trading
+import ./trading { in_a_word }
 
 with scenarios
 
@@ -88,5 +88,34 @@ test "the page offers to go on without someone once their time is up" with test_
     }
 
     expect party.board().phase is :over
+  })
+}
+
+test "each trader is told their own verdict, and is reminded if the swap comes up again"
+    with test_tabs {
+  play(() => {
+    party = party_of_three()
+    (tabs, objects) = ([0, 1, 2].map(seat => party.tab(seat)), party.board().objects)
+    party.swap(0, 2)
+    wait(2s)
+    for (seat, given, received) in [(0, 0, 2), (1, 2, 0)] {
+      word = in_a_word(party.values(seat)[received] - party.values(seat)[given])
+      expect tabs[seat].texts(css(".verdict > *"))
+        == ["{objects[given]} → {objects[received]}", Text(word)]
+      expect tabs[seat].texts(css(".toast"))[0].lower_ascii().starts_with(word)
+    }
+
+    expect tabs[2].count(css(".verdict, .toast")) == 0
+
+    _ = party.offer(0, 2)
+    wait(2s)
+    going_back = in_a_word(party.values(0)[0] - party.values(0)[2])
+    expect tabs[0].texts(css(".offer .badge")) == [party.gain_badge(1, 0, 2), "You: {going_back}"]
+    party.clients[0].send(Server.trading.refuse(party.id, 1))
+    expect becomes_true(
+      2s,
+      () => tabs[1].has_text(css("body"), "refused your offer for {objects[2]}."),
+    )
+    expect tabs[1].count(css(".toast")) == 2
   })
 }

@@ -8,6 +8,7 @@ import ./open_offers { OpenOffers }
 import ./price_list { PriceList }
 import ./stalls { Picks, Stalls }
 import ./turn_bar { TurnBar }
+import ./verdicts { Verdicts }
 
 pub view BoardView(game: Board) {
   var picks = Picks {}
@@ -27,6 +28,7 @@ pub view BoardView(game: Board) {
       </div>
       <div>
         <OpenOffers game={game}/>
+        <Verdicts game={game}/>
       </div>
     </div>
   </main>

@@ -3,12 +3,16 @@ import ../../src/games
 import ./board_view { BoardView }
 import ./layout { Shell }
 import ./lobby_view { LobbyView }
+import ./verdicts { Notices }
 
 view GameScreen(id: Text) at "/games/{id}" in Shell {
   live game = await Server.games.show(id)
 
   match @game {
     :gathering(lobby) => <LobbyView game={lobby}/>
-    :dealt(board) => <BoardView game={board}/>
+    :dealt(board) => {
+      <Notices game={board}/>
+      <BoardView game={board}/>
+    }
   }
 }

@@ -1,6 +1,7 @@
 // How a swap is shown, whether it's planned, on offer or past.
 import ../../share/board { Board }
-import ../../share/terms { Swap }
+import ../../share/terms { Swap, Verdict }
+import ./clues { foresee, trades_by }
 import ./pictures { Named }
 import ./wording { signed, who }
 
@@ -19,7 +20,13 @@ pub view Gains(game: Board, swap: Swap) {
 view Gain(game: Board, seat: Size, given: Size, received: Size) {
   if game.gain(seat, given, received) is some(gain) {
     <span class="badge" class.success={gain > 0} class.danger={gain < 0}>"{who(game, seat)} {signed(gain)}"</span>
+  } else if foresee(trades_by(game.offers, seat), given, received) is some(verdict) {
+    <VerdictBadge verdict={verdict} prefix="You: "/>
   } else {
     <span class="badge unknown">"You ?"</span>
   }
+}
+
+pub view VerdictBadge(verdict: Verdict, prefix: Str = "") {
+  <span class="badge" class.success={verdict is :better} class.danger={verdict is :worse}>"{prefix}{verdict.name}"</span>
 }

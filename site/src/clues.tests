@@ -1,0 +1,54 @@
+import ../../share/terms { Outcome }
+
+type Object = Int where 0 <= it <= 5
+
+// Two pairs of these objects are worth the same.
+const hidden = [3, 9, 9, 14, 3, 20]
+
+fn trade(given: Size, received: Size) -> Trade {
+  gain = hidden[received] - hidden[given]
+  Trade {
+    order: 0,
+    given,
+    received,
+    verdict: if gain == 0 { :equal } else if gain > 0 { :better } else { :worse },
+  }
+}
+
+test "verdicts are chained, in either direction and through ties" {
+  trades = [trade(3, 2), trade(1, 2), trade(0, 1), trade(0, 5)]
+  expect foresee(trades, 0, 3) == :better
+  expect foresee(trades, 3, 0) == :worse
+  expect foresee(trades, 2, 1) == :equal
+  expect foresee(trades, 5, 3) is none
+  expect foresee(trades, 4, 0) is none
+}
+
+test "what's foreseen is never wrong" (
+  swaps: List<(Object, Object)>,
+  given: Object,
+  received: Object,
+) {
+  foreseen = foresee(swaps.map(((a, b)) => trade(a, b)), given, received)
+  expect foreseen is none or foreseen == trade(given, received).verdict
+}
+
+test "a player's trades are from their own side, in the order in which they were accepted" {
+  offers = [
+    Offer {
+      turn: 0,
+      swap: Swap { proposer: 0, given: 0, responder: 1, wanted: 2 },
+      status: :accepted(Outcome { order: 1, for_proposer: :better, for_responder: :equal }),
+    },
+    Offer {
+      turn: 1,
+      swap: Swap { proposer: 1, given: 3, responder: 0, wanted: 1 },
+      status: :accepted(Outcome { order: 0, for_proposer: :equal, for_responder: :worse }),
+    },
+  ]
+  expect trades_by(offers, 0) == [
+    Trade { order: 0, given: 1, received: 3, verdict: :worse },
+    Trade { order: 1, given: 0, received: 2, verdict: :better },
+  ]
+  expect trades_by(offers, 2).is_empty()
+}
