@@ -16,6 +16,7 @@ pub data Board {
   turn: Size,
   mover: Size?,
   offers: List<Offer>,
+  skipped_turns: List<Size>,
 }
 
 pub fn Board.seats(self) -> List<Size> { List.filled_by(@players.size, seat => seat) }

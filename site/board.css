@@ -119,3 +119,13 @@
 .barter .picture { display: block; margin: 0; font-size: 1.9rem }
 .gains { display: flex; flex-wrap: wrap; gap: .3rem }
 .badge.unknown { background: var(--mystery); color: white }
+
+.verdict { display: flex; align-items: center; justify-content: space-between; gap: .5rem }
+.verdict .badge { flex: none; text-transform: capitalize }
+
+.ledger { max-height: 34rem; overflow-y: auto }
+.ledger h3 { padding: .15rem .6rem; border-radius: .4rem; background: var(--paper); font-size: .85rem }
+.entry { display: grid; grid-template-columns: 1fr auto; gap: .15rem .5rem; padding: .55rem .3rem }
+.entry + .entry { border-top: 1px solid var(--border) }
+.entry > :is(.swap-line, .gains) { grid-column: span 2 }
+.deed { color: var(--muted-foreground) }

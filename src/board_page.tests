@@ -1,11 +1,12 @@
 // What a player reads on the board, compared with what their rivals are sent.
 import test_tabs { css }
-import server/scenarios { becomes_true }
+import server/scenarios { becomes_true, wait }
 import ./account { joined }
 import ./hosting { hosted }
 import ./main { play }
 import ./party { party_of_three }
 import ./seating
+import ./trading
 
 with scenarios
 
@@ -57,5 +58,28 @@ test "the price list has every rival's value, and sorts by one of them" with tes
       == order.map(object => "? {first[object]} {third[object]}").join(" ")
     expect tab.texts(css(".price.held"))
       == order.map(object => ["{first[object]}", "?", "{third[object]}"][object / 2])
+  })
+}
+
+test "the ledger has every turn and what came of it, newest first" with test_tabs {
+  play(() => {
+    party = party_of_three()
+    _ = party.offer(0, 2)
+    party.swap(2, 4)
+    party.pass_until(3)
+    wait(2m)
+    party.clients[1].send(Server.trading.move_on(party.id, 3))
+    party.clients[0].send(Server.trading.refuse(party.id, party.offer(3, 1)))
+
+    (tab, names, objects) = (party.tab(0), party.names(), party.board().objects)
+    expect tab.texts(css(".ledger :is(h3, .deed, .status, .swap-line)")) == [
+      "Round 2",
+      "{names[1]} offered you", "Refused", "{objects[3]} for {objects[1]}",
+      "You ran out of time",
+      "Round 1",
+      "{names[2]} passed",
+      "{names[1]} offered {names[2]}", "Accepted", "{objects[2]} for {objects[4]}",
+      "You offered {names[1]}", "Lapsed", "{objects[0]} for {objects[2]}",
+    ]
   })
 }

@@ -29,6 +29,7 @@ fn board_for(db: State, user: User, id: Str) -> Board {
     turn: market.turn,
     mover: market.mover(),
     offers: market.offers,
+    skipped_turns: market.skipped_turns,
   }
 }
 

@@ -3,6 +3,7 @@ import icons { Icon }
 import widgets/dialog
 import ../../share/board { Board }
 import ../../share/terms { rounds }
+import ./history { History }
 import ./how_to_play { HowToPlay }
 import ./open_offers { OpenOffers }
 import ./price_list { PriceList }
@@ -29,6 +30,7 @@ pub view BoardView(game: Board) {
       <div>
         <OpenOffers game={game}/>
         <Verdicts game={game}/>
+        <History game={game}/>
       </div>
     </div>
   </main>
