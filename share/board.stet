@@ -21,6 +21,12 @@ pub data Board {
 
 pub fn Board.seats(self) -> List<Size> { List.filled_by(@players.size, seat => seat) }
 
+// Names a player at the start of a sentence.
+pub fn Board.who(self, seat: Size) -> Text { if seat == @my_seat { "You" } else { @players[seat].name } }
+
+// Names a player in the middle of one.
+pub fn Board.whom(self, seat: Size) -> Text { if seat == @my_seat { "you" } else { @players[seat].name } }
+
 // Rounds are counted from 1.
 pub fn Board.round(self) -> Int { min(@turn / @players.size + 1, rounds) }
 

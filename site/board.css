@@ -31,7 +31,7 @@
   top: 4.2rem;
   z-index: 5;
   border-color: var(--tag);
-  background: light-dark(#fdf0c6, #3a2f14);
+  background: var(--spotlight);
   box-shadow: 0 4px 14px #0002;
 }
 
@@ -101,7 +101,7 @@
   display: inline-block;
   width: 2.5rem;
   border-radius: 1rem;
-  background: color-mix(in oklab, light-dark(#f3b52c, #8a6100) var(--heat), transparent);
+  background: color-mix(in oklab, var(--dearest) var(--heat), transparent);
   font-variant-numeric: tabular-nums;
   line-height: 1.7rem;
   text-align: center;

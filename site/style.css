@@ -1,5 +1,6 @@
 @import "stet/look";
 @import "./board.css";
+@import "./results.css";
 
 /* The colors are a flea market's: a red awning, brown paper and yellow price tags. */
 @palette { color: #b8432a; gray: warm }
@@ -10,6 +11,8 @@
   --radius: 10px;
   --background: light-dark(#fbf6ec, #191512);
   --paper: light-dark(#f5ecdb, #2c251f);
+  --spotlight: light-dark(#fdf0c6, #3a2f14);
+  --dearest: light-dark(#f3b52c, #8a6100);
   --mystery: #5b4a9e;
   --tag: #f6cf63;
   --tag-ink: #3d2b00;

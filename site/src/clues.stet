@@ -1,4 +1,4 @@
-// What a player can be sure of from their own verdicts.
+// A player's trades, and what they can be sure of from the verdicts.
 import ../../share/terms { Offer, Swap, Verdict }
 
 // A swap that was made, from one trader's side.
@@ -19,6 +19,16 @@ pub fn trade_in(offer: Offer, seat: Size) -> Trade? {
 
   if seat != responder { return none }
   Trade { order, given: wanted, received: given, verdict: outcome.for_responder }
+}
+
+// Follows what one of a player's first two objects was traded for, as from a spoon to a bicycle.
+pub fn journey(trades: [Trade], start: Size) -> List<Size> {
+  var steps: List<Size> = [start]
+  for trade in trades {
+    if steps.last() == trade.given { steps.push(trade.received) }
+  }
+
+  steps
 }
 
 // Returns the verdict that a swap would get, if a chain of earlier ones settles it.

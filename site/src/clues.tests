@@ -52,3 +52,8 @@ test "a player's trades are from their own side, in the order in which they were
   ]
   expect trades_by(offers, 2).is_empty()
 }
+
+test "an object that comes back in the other hand joins that hand's journey" {
+  trades = [trade(0, 2), trade(1, 0), trade(0, 4)]
+  expect journey(trades, 0) == [0, 2] and journey(trades, 1) == [1, 0, 4]
+}

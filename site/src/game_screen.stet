@@ -3,6 +3,7 @@ import ../../src/games
 import ./board_view { BoardView }
 import ./layout { Shell }
 import ./lobby_view { LobbyView }
+import ./results_view { ResultsView }
 import ./verdicts { Notices }
 
 view GameScreen(id: Text) at "/games/{id}" in Shell {
@@ -12,7 +13,7 @@ view GameScreen(id: Text) at "/games/{id}" in Shell {
     :gathering(lobby) => <LobbyView game={lobby}/>
     :dealt(board) => {
       <Notices game={board}/>
-      <BoardView game={board}/>
+      if board.phase is :over { <ResultsView game={board}/> } else { <BoardView game={board}/> }
     }
   }
 }

@@ -2,7 +2,6 @@
 import ../../share/board { Board }
 import ../../share/terms { Offer, Status }
 import ./swap_views { Gains, SwapLine }
-import ./wording { who, whom }
 
 pub view History(game: Board) {
   <section class="card stack">
@@ -17,7 +16,7 @@ pub view History(game: Board) {
           <OfferEntry game={game} offer={offer}/>
         } else {
           deed = if game.skipped_turns.has(turn) { "ran out of time" } else { "passed" }
-          <div class="entry"><p class="deed">"{who(game, turn % game.players.size)} {deed}"</p></div>
+          <div class="entry"><p class="deed">"{game.who(turn % game.players.size)} {deed}"</p></div>
         }
       }
     </div>
@@ -26,7 +25,7 @@ pub view History(game: Board) {
 
 view OfferEntry(game: Board, offer: Offer) {
   <div class="entry">
-    <p class="deed">"{who(game, offer.swap.proposer)} offered {whom(game, offer.swap.responder)}"</p>
+    <p class="deed">"{game.who(offer.swap.proposer)} offered {game.whom(offer.swap.responder)}"</p>
     <span class="status" class.success={offer.status is :accepted(_)} class.danger={offer.status is :refused} class.warning={offer.is_open()}>
       {status_label(offer.status)}
     </span>

@@ -4,7 +4,6 @@ import ../../share/terms { Offer }
 import ../../src/trading
 import ./pictures { Named }
 import ./swap_views { Gains, SwapLine }
-import ./wording { who }
 
 pub view OpenOffers(game: Board) {
   live offers = game.open_offers().sorted_by(offer => offer.swap.responder != game.my_seat)
@@ -24,7 +23,7 @@ pub view OpenOffers(game: Board) {
 
 view OfferToMe(game: Board, offer: Offer) {
   <article class="offer to-me">
-    <h3>"{who(game, offer.swap.proposer)} has an offer for you"</h3>
+    <h3>"{game.who(offer.swap.proposer)} has an offer for you"</h3>
     <dl class="barter">
       <div><dt>"You give"</dt><dd><Named name={game.objects[offer.swap.wanted]}/></dd></div>
       <div><dt>"You get"</dt><dd><Named name={game.objects[offer.swap.given]}/></dd></div>
@@ -39,7 +38,7 @@ view OfferToMe(game: Board, offer: Offer) {
 
 view OfferToRival(game: Board, offer: Offer) {
   <article class="offer">
-    <h3>"{who(game, offer.swap.proposer)} offered {who(game, offer.swap.responder)}"</h3>
+    <h3>"{game.who(offer.swap.proposer)} offered {game.who(offer.swap.responder)}"</h3>
     <SwapLine game={game} swap={offer.swap}/>
     <Gains game={game} swap={offer.swap}/>
     if offer.swap.proposer == game.my_seat {

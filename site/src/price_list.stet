@@ -5,7 +5,7 @@ import extra/data_table { Column, Query }
 import ../../share/board { Board }
 import ../../share/terms { max_value }
 import ./pictures { Named }
-import ./wording { figure, who }
+import ./wording { figure }
 
 data Line { object: Size, name: Text }
 
@@ -49,7 +49,7 @@ fn columns_for(game: Board) -> List<Column> {
   var columns: List<Column> = [data_table.column("name", "Object")]
   for seat in game.seats().sorted_by(seat => seat != game.my_seat) {
     is_known = game.players[seat].values is not none
-    columns.push(data_table.column("seat{seat}", who(game, seat), sortable: is_known))
+    columns.push(data_table.column("seat{seat}", game.who(seat), sortable: is_known))
   }
 
   columns

@@ -3,7 +3,7 @@ import avatar { Avatar }
 import ../../share/board { Board }
 import ../../share/terms { Swap }
 import ./pictures { Picture }
-import ./wording { figure, signed, who }
+import ./wording { figure, signed }
 
 // The objects that a player has picked for their next offer. The rival's comes with their seat.
 pub data Picks { given: Size? = none, wanted: (Size, Size)? = none }
@@ -26,7 +26,7 @@ pub view Stalls(game: Board, edit picks: Picks) {
       <li class="stall" class.mine={seat == game.my_seat} class.moving={game.mover == seat}>
         <header>
           <Avatar name={game.players[seat].name}/>
-          <h2>{who(game, seat)}</h2>
+          <h2>{game.who(seat)}</h2>
           <span class="score">"Total " <strong>{figure(game.score(seat))}</strong></span>
         </header>
         for object in game.hand(seat) { <Tile game={game} seat={seat} object={object} picks={edit @picks}/> }

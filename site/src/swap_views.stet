@@ -3,7 +3,7 @@ import ../../share/board { Board }
 import ../../share/terms { Swap, Verdict }
 import ./clues { foresee, trades_by }
 import ./pictures { Named }
-import ./wording { signed, who }
+import ./wording { signed }
 
 pub view SwapLine(game: Board, swap: Swap) {
   <p class="swap-line"><Named name={game.objects[swap.given]}/>" for "<Named name={game.objects[swap.wanted]}/></p>
@@ -19,7 +19,7 @@ pub view Gains(game: Board, swap: Swap) {
 
 view Gain(game: Board, seat: Size, given: Size, received: Size) {
   if game.gain(seat, given, received) is some(gain) {
-    <span class="badge" class.success={gain > 0} class.danger={gain < 0}>"{who(game, seat)} {signed(gain)}"</span>
+    <span class="badge" class.success={gain > 0} class.danger={gain < 0}>"{game.who(seat)} {signed(gain)}"</span>
   } else if foresee(trades_by(game.offers, seat), given, received) is some(verdict) {
     <VerdictBadge verdict={verdict} prefix="You: "/>
   } else {

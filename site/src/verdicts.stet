@@ -5,7 +5,6 @@ import ../../share/terms { Offer }
 import ./clues { trade_in, trades_by }
 import ./pictures { Named }
 import ./swap_views { VerdictBadge }
-import ./wording { who }
 
 pub view Verdicts(game: Board) {
   live newest_first = trades_by(game.offers, game.my_seat).reversed()
@@ -51,7 +50,7 @@ fn notice(game: Board, offer: Offer) -> Text? {
   if offer.swap.proposer != game.my_seat { return none }
   wanted = game.objects[offer.swap.wanted]
   match offer.status {
-    :refused => "{who(game, offer.swap.responder)} refused your offer for {wanted}."
+    :refused => "{game.who(offer.swap.responder)} refused your offer for {wanted}."
     :lapsed => "Your offer for {wanted} has lapsed."
     else => none
   }

@@ -1,15 +1,4 @@
 // Small pieces of text that several views share.
-import ../../share/board { Board }
-
-// Names a player at the start of a sentence.
-pub fn who(game: Board, seat: Size) -> Text {
-  if seat == game.my_seat { "You" } else { game.players[seat].name }
-}
-
-// Names a player in the middle of one.
-pub fn whom(game: Board, seat: Size) -> Text {
-  if seat == game.my_seat { "you" } else { game.players[seat].name }
-}
 
 pub fn figure(number: Int?) -> Text { if number is some(known) { "{known}" } else { "?" } }
 

@@ -1,0 +1,54 @@
+// A finished game, with everyone's values revealed.
+import avatar { Avatar }
+import ../../share/board { Board, dealt_hand }
+import ../../share/standings { Standing, headline, standings_in }
+import ./clues { journey, trades_by }
+import ./history { History }
+import ./pictures { Named }
+import ./price_list { PriceList }
+import ./wording { figure, signed }
+
+pub view ResultsView(game: Board) {
+  <title>{game.title}</title>
+  <main class="flow board">
+    <div class="fanfare">
+      <span class="trophy" aria-hidden="true">"🏆"</span>
+      <hgroup>
+        <h1>{headline(game)}</h1>
+        <p>"{game.title} is over. Here's what you wanted all along."</p>
+      </hgroup>
+    </div>
+    <div class="board-columns">
+      <div>
+        <ol class="card standings">
+          for standing in standings_in(game) { <StandingRow game={game} standing={standing}/> }
+        </ol>
+        <PriceList game={game}/>
+      </div>
+      <div><History game={game}/></div>
+    </div>
+  </main>
+}
+
+view StandingRow(game: Board, standing: Standing) {
+  <li class.winner={standing.place == 1}>
+    <span class="place">{standing.place}</span>
+    <div class="row">
+      <Avatar name={game.players[standing.seat].name}/>
+      <h2>{game.who(standing.seat)}</h2>
+    </div>
+    <p class="final-score">
+      <small>"{signed(standing.score - standing.opening_score)} by trading"</small>
+      <strong>{standing.score}</strong>
+    </p>
+    for start in dealt_hand(standing.seat) { <Journey game={game} seat={standing.seat} start={start}/> }
+  </li>
+}
+
+view Journey(game: Board, seat: Size, start: Size) {
+  <ol class="journey">
+    for step, object in journey(trades_by(game.offers, seat), start) key step {
+      <li><span><Named name={game.objects[object]}/>" {figure(game.value(seat, object))}"</span></li>
+    }
+  </ol>
+}
