@@ -1,6 +1,6 @@
 // A game in play as one player may see it, and what can be worked out from that.
 import ./setup { hand_size }
-import ./terms { Offer, Phase, Value, rounds }
+import ./terms { Hunch, Offer, Phase, Value, rounds }
 
 // `values` has one for each object, and is none while they're hidden from the viewer.
 pub data Player { name: Text, values: List<Value>? }
@@ -17,15 +17,20 @@ pub data Board {
   mover: Size?,
   offers: List<Offer>,
   skipped_turns: List<Size>,
+  hunches: List<Hunch>,  // the viewer's, for each object
 }
 
 pub fn Board.seats(self) -> List<Size> { List.filled_by(@players.size, seat => seat) }
 
 // Names a player at the start of a sentence.
-pub fn Board.who(self, seat: Size) -> Text { if seat == @my_seat { "You" } else { @players[seat].name } }
+pub fn Board.who(self, seat: Size) -> Text {
+  if seat == @my_seat { "You" } else { @players[seat].name }
+}
 
 // Names a player in the middle of one.
-pub fn Board.whom(self, seat: Size) -> Text { if seat == @my_seat { "you" } else { @players[seat].name } }
+pub fn Board.whom(self, seat: Size) -> Text {
+  if seat == @my_seat { "you" } else { @players[seat].name }
+}
 
 // Rounds are counted from 1.
 pub fn Board.round(self) -> Int { min(@turn / @players.size + 1, rounds) }

@@ -19,6 +19,7 @@ fn finished(my_seat: Size, last_value: Int) -> Board {
     mover: none,
     offers: [],
     skipped_turns: [],
+    hunches: [],
   }
 }
 

@@ -29,3 +29,17 @@ pub data Offer { key turn: Size, swap: Swap, status: Status }
 pub fn Swap.involves(self, object: Int) -> Bool { @given == object or @wanted == object }
 
 pub fn Offer.is_open(self) -> Bool { @status is :open }
+
+// A player's guess at what an object is worth to them.
+pub table Hunch | label: Str {
+  unsure        | "?"
+  junk          | "Junk 1–7"
+  decent        | "Decent 8–13"
+  treasure      | "Treasure 14–20"
+}
+
+pub fn right_hunch(value: Int) -> Hunch {
+  if value <= 7 { :junk } else if value <= 13 { :decent } else { :treasure }
+}
+
+expect [7, 8, 13, 14].map(right_hunch) == [:junk, :decent, :decent, :treasure]

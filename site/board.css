@@ -106,7 +106,9 @@
   line-height: 1.7rem;
   text-align: center;
 }
-.price.held { outline: 2px solid var(--foreground); outline-offset: -1px; font-weight: 700 }
+.hunch { width: 8.6rem; height: 1.8rem; min-height: 0; padding-block: 0; border-color: var(--border); border-radius: 1rem; font-size: .85rem }
+.hunch-mark { margin-inline-start: .4rem }
+.held:not(:focus-visible) { outline: 2px solid var(--foreground); outline-offset: -1px; font-weight: 700 }
 
 /* On a phone, open offers come before the stalls. */
 .open-offers.has-offers { order: -1 }

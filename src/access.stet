@@ -4,7 +4,7 @@ import calls
 import server/backend { User }
 import server/private_rows
 import ../share/setup { max_players }
-import ../share/terms { Value, Verdict }
+import ../share/terms { Hunch, Value, Verdict }
 import ./invite_code
 import ./state { Game, Play, State }
 
@@ -58,6 +58,13 @@ pub fn sitting(db: State, user: User, id: Str) -> Sitting {
   play = db.plays.get(id) else fail calls.invalid("This game hasn't started yet.")
   seat = game.players.find(user.id) else panic("own_game has found them")
   Sitting { game, play, seat }
+}
+
+pub fn own_hunch(db: State, user: User, id: Str, object: Int) -> Hunch {
+  claim result is :unsure or db.hunches.row((id, user.id, object))?.owner == user.id
+
+  stored = db.hunches.get((id, user.id, object)) else return :unsure
+  stored.read(private_rows.read_as(user.id)) else :unsure
 }
 
 // ## Values

@@ -55,9 +55,14 @@ test "the price list has every rival's value, and sorts by one of them" with tes
     order = [0, 1, 2, 3, 4, 5].sorted_by(object => (third[object], objects[object][..]))
     expect tab.texts(css(".price-list .named")) == order.map(object => objects[object])
     expect tab.texts(css(".price")).join(" ")
-      == order.map(object => "? {first[object]} {third[object]}").join(" ")
-    expect tab.texts(css(".price.held"))
-      == order.map(object => ["{first[object]}", "?", "{third[object]}"][object / 2])
+      == order.map(object => "{first[object]} {third[object]}").join(" ")
+    expect tab.texts(css(".price.held")) == order
+      .filter(object => object / 2 != 1)
+      .map(object => "{if object < 2 { first[object] } else { third[object] }}")
+    for object, name in objects {
+      expect tab.attribute("Your hunch about {name}", "class")?.contains("held")
+        == (object / 2 == 1)
+    }
   })
 }
 

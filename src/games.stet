@@ -30,6 +30,7 @@ fn board_for(db: State, user: User, id: Str) -> Board {
     mover: market.mover(),
     offers: market.offers,
     skipped_turns: market.skipped_turns,
+    hunches: List.filled_by(market.holders.size, object => access.own_hunch(db, user, id, object)),
   }
 }
 

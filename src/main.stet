@@ -20,7 +20,7 @@ import ./state { database }
 import ./trading
 
 // No other code can look at a private row.
-claim never uses private_rows.read_as except [access.shown_values, access.verdict]
+claim never uses private_rows.read_as except [access.own_hunch, access.shown_values, access.verdict]
 
 // Nobody can get a verdict without making the swap.
 claim never uses access.verdict except [trading.accept]

@@ -6,6 +6,7 @@ import ./account_mail
 import ./dealing
 import ./games
 import ./hosting
+import ./hunches
 import ./people
 import ./reset
 import ./seating
@@ -25,6 +26,7 @@ pub fn add(edit router: backend.Router) {
   dealing.add_routes(edit router)
   games.add_routes(edit router)
   hosting.add_routes(edit router)
+  hunches.add_routes(edit router)
   people.add_routes(edit router)
   reset.add_routes(edit router)
   seating.add_routes(edit router)

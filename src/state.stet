@@ -7,7 +7,7 @@ import server/private_rows { Private }
 import server/saved_state
 import server/store
 import ../share/setup { ObjectName, Pace, Title, max_objects, max_players }
-import ../share/terms { Value }
+import ../share/terms { Hunch, Value }
 import ./market { Market }
 import ./roles { Role }
 
@@ -47,6 +47,8 @@ pub type State {
   pub plays: store.Table<Text, Play> = store.Table(),                               // by game id
   // What each object is worth to one player, by game id and user id.
   pub values: store.Table<(Text, Text), Private<List<Value>>> = store.Table(),
+  // By game id, user id and object.
+  pub hunches: store.Table<(Text, Text, Int), Private<Hunch>> = store.Table(),
 }
 
 pub State is store.Tables
@@ -73,7 +75,7 @@ pub State is saved_state.Stored {
   // nothing is saved. `proved require` has `stet prove` show that no mutation breaks that one.
   fn rules(before: State, after: State, edit tx: saved_state.Tx) {
     // A new table won't compile until it's listed here. Give it a rule too.
-    State { names, games: _, plays: _, values: _ } = after
+    State { names, games: _, plays: _, values: _, hunches } = after
 
     only_own_name = names.all_changes(before.names, (member_id, _, _) => member_id == tx.user_id)
     tx.guard_rule(
@@ -85,6 +87,10 @@ pub State is saved_state.Stored {
       "nobody is seated by someone else, or unseated except by the host",
       players_seat_themselves(before, after, tx.user_id),
     )
+
+    only_own_hunches = hunches.all_changes(before.hunches, (key, _, _) => key.1 == tx.user_id)
+    kept_hunches = tx.keeps_rule("nobody changes someone else's hunches", only_own_hunches)
+    proved require kept_hunches
 
     kept_hosts =
       tx.keeps_rule("only the host sets a game up", only_hosts_set_up(before, after, tx.user_id))

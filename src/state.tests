@@ -96,3 +96,9 @@ test "a swap takes one player's offer and the other's consent" {
   moved.market.accept(1, 0, :equal, :equal)
   expect not is_allowed("ann", db => db.plays.put("dealt", moved))
 }
+
+test "nobody changes someone else's hunches" {
+  user = each("ann", "bo")
+  expect is_allowed(user, db => db.hunches.put(("dealt", "bo", 0), Private("bo", Hunch.junk)))
+    == (user == "bo")
+}

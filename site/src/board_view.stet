@@ -14,7 +14,9 @@ import ./verdicts { Verdicts }
 pub view BoardView(game: Board) {
   var picks = Picks {}
 
-  <title>{if game.is_waiting_for_me() { "Your move · {game.title}" } else { game.title }}</title>
+  <title>
+    {if game.is_waiting_for_me() { "Your move · {game.title}" } else { game.title }}
+  </title>
   <main class="flow board">
     <header>
       <h1>{game.title}</h1>
@@ -41,14 +43,18 @@ view RoundTrack(game: Board) {
     <strong>
       if game.phase is :last_call { "Last call" } else { "Round {game.round()} of {rounds}" }
     </strong>
-    for round in 1..=rounds { <span class="pip" class.reached={round <= game.round()}></span> }
+    for round in 1..=rounds {
+      <span class="pip" class.reached={round <= game.round()}></span>
+    }
   </p>
 }
 
 view HelpButton() {
   var is_open = false
 
-  <button class="ghost icon" aria-label="How to play" on.click={@is_open = true}><Icon name={icons.circle_question_mark}/></button>
+  <button class="ghost icon" aria-label="How to play" on.click={@is_open = true}>
+    <Icon name={icons.circle_question_mark}/>
+  </button>
   if @is_open {
     <dialog.Dialog aria-label="The rules" on.close={@is_open = false}>
       <div class="stack">

@@ -6,7 +6,9 @@ import ./swap_views { Gains, SwapLine }
 pub view History(game: Board) {
   <section class="card stack">
     <h2>"The ledger"</h2>
-    if game.turn == 0 { <p class="muted">"Every offer will be noted here, with its answer."</p> }
+    if game.turn == 0 {
+      <p class="muted">"Every offer will be noted here, with its answer."</p>
+    }
     <div class="ledger" tabindex="0" role="group" aria-label="Past turns">
       for turn in reverse 0..game.turn {
         if turn == game.turn - 1 or (turn + 1) % game.players.size == 0 {
@@ -26,7 +28,12 @@ pub view History(game: Board) {
 view OfferEntry(game: Board, offer: Offer) {
   <div class="entry">
     <p class="deed">"{game.who(offer.swap.proposer)} offered {game.whom(offer.swap.responder)}"</p>
-    <span class="status" class.success={offer.status is :accepted(_)} class.danger={offer.status is :refused} class.warning={offer.is_open()}>
+    <span
+      class="status"
+      class.success={offer.status is :accepted(_)}
+      class.danger={offer.status is :refused}
+      class.warning={offer.is_open()}
+    >
       {status_label(offer.status)}
     </span>
     <SwapLine game={game} swap={offer.swap}/>
@@ -35,10 +42,10 @@ view OfferEntry(game: Board, offer: Offer) {
 }
 
 table status_label(status: Status) -> Str {
-  :open => "Open"
+  :open        => "Open"
   :accepted(_) => "Accepted"
-  :refused => "Refused"
-  :withdrawn => "Withdrawn"
-  :lapsed => "Lapsed"
-  :expired => "Unanswered"
+  :refused     => "Refused"
+  :withdrawn   => "Withdrawn"
+  :lapsed      => "Lapsed"
+  :expired     => "Unanswered"
 }

@@ -38,7 +38,11 @@ pub view LobbyView(game: Lobby) {
         <ul class="list">
           for guest in game.guests { <GuestRow game={game} guest={guest}/> }
         </ul>
-        if game.is_host { <DealButton game={game}/> } else { <p class="muted">"The host will deal once everyone is here."</p> }
+        if game.is_host {
+          <DealButton game={game}/>
+        } else {
+          <p class="muted">"The host will deal once everyone is here."</p>
+        }
       </section>
       <InvitationCard code={game.code}/>
     </div>
@@ -57,7 +61,13 @@ view DealButton(game: Lobby) {
   live refusal = deal_refusal(game.guests.size, game.objects.size)
 
   <div class="row">
-    <button class="primary" disabled={@refusal is not none} on.click={await Server.dealing.deal(Seen.of(game))}>"Deal"</button>
+    <button
+      class="primary"
+      disabled={@refusal is not none}
+      on.click={await Server.dealing.deal(Seen.of(game))}
+    >
+      "Deal"
+    </button>
     <p class="muted">{@refusal else "Nobody can join after the deal."}</p>
   </div>
 }

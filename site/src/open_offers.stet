@@ -30,8 +30,19 @@ view OfferToMe(game: Board, offer: Offer) {
     </dl>
     <Gains game={game} swap={offer.swap}/>
     <div class="row">
-      <button class="primary" aria-label="Accept {summary(game, offer)}" on.click={await Server.trading.accept(game.id, offer.turn)}>"Accept"</button>
-      <button aria-label="Refuse {summary(game, offer)}" on.click={await Server.trading.refuse(game.id, offer.turn)}>"Refuse"</button>
+      <button
+        class="primary"
+        aria-label="Accept {summary(game, offer)}"
+        on.click={await Server.trading.accept(game.id, offer.turn)}
+      >
+        "Accept"
+      </button>
+      <button
+        aria-label="Refuse {summary(game, offer)}"
+        on.click={await Server.trading.refuse(game.id, offer.turn)}
+      >
+        "Refuse"
+      </button>
     </div>
   </article>
 }
@@ -42,7 +53,13 @@ view OfferToRival(game: Board, offer: Offer) {
     <SwapLine game={game} swap={offer.swap}/>
     <Gains game={game} swap={offer.swap}/>
     if offer.swap.proposer == game.my_seat {
-      <button class="small" aria-label="Withdraw {summary(game, offer)}" on.click={await Server.trading.withdraw(game.id, offer.turn)}>"Withdraw"</button>
+      <button
+        class="small"
+        aria-label="Withdraw {summary(game, offer)}"
+        on.click={await Server.trading.withdraw(game.id, offer.turn)}
+      >
+        "Withdraw"
+      </button>
     }
   </article>
 }

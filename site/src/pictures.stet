@@ -51,7 +51,13 @@ expect picture_of("Crystal ball") == "🔮"
 expect picture_of("Compass") == "🧭"
 expect picture_of("Gizmos") == "📦"
 
-pub view Picture(name: Str) {<span class="picture" aria-hidden="true" data-picture={markup.attribute_text(picture_of(name))}></span>}
+pub view Picture(name: Str) {
+  <span
+    class="picture"
+    aria-hidden="true"
+    data-picture={markup.attribute_text(picture_of(name))}
+  ></span>
+}
 
 // An object's picture and name, for use in a line of text.
-pub view Named(name: Str) {<span class="named"><Picture name={name}/>{name}</span>}
+pub view Named(name: Str) { <span class="named"><Picture name={name}/>{name}</span> }

@@ -4,8 +4,8 @@ import locale
 import extra/data_table { Column, Query }
 import ../../share/board { Board }
 import ../../share/terms { max_value }
+import ./hunch_views { HunchMark, HunchPicker }
 import ./pictures { Named }
-import ./wording { figure }
 
 data Line { object: Size, name: Text }
 
@@ -17,12 +17,23 @@ pub view PriceList(game: Board) {
   live columns = columns_for(game)
 
   // A Line has no field for each player, so `server_total` tells the table to leave sorting to us.
-  live table = data_table.table(@lines, line => line.name, @columns, @query, default_sort: "name", server_total: @lines.size, on.query: @query = value)
+  live table = data_table.table(
+    @lines,
+    line => line.name,
+    @columns,
+    @query,
+    default_sort: "name",
+    server_total: @lines.size,
+    on.query: @query = value,
+  )
 
   <section class="card stack price-list">
     <hgroup>
       <h2>"What it's worth to whom"</h2>
-      <p>"A ring marks who holds each object."</p>
+      <p>
+        "A ring marks who holds each object."
+        if game.phase is not :over { " Your column is for hunches, which only you see." }
+      </p>
     </hgroup>
     <data_table.Table table={@table} label="Values" cards={false} class="pin-first">
       view cell(line, field) {
@@ -37,11 +48,18 @@ pub view PriceList(game: Board) {
 }
 
 view Price(game: Board, seat: Size, object: Size) {
-  live shown = game.value(seat, object)
-
-  <span class="price" class.held={game.holders[object] == seat} style.--heat="{(@shown else 0) * 100 / max_value}%">
-    {figure(@shown)}
-  </span>
+  if game.value(seat, object) is some(price) {
+    <span
+      class="price"
+      class.held={game.holders[object] == seat}
+      style.--heat="{price * 100 / max_value}%"
+    >
+      {price}
+    </span>
+    if seat == game.my_seat { <HunchMark game={game} object={object}/> }
+  } else {
+    <HunchPicker game={game} object={object}/>
+  }
 }
 
 // A player's column goes by their seat, and the viewer's own comes first.
@@ -58,10 +76,14 @@ fn columns_for(game: Board) -> List<Column> {
 fn seat_of(field: Str) -> Size? { Size.of(try (try field.strip_prefix("seat")).to_int()) }
 
 fn sorted_lines(game: Board, query: Query) -> List<Line> {
-  var lines = List.filled_by(game.objects.size, object => Line { object, name: game.objects[object] })
+  var lines =
+    List.filled_by(game.objects.size, object => Line { object, name: game.objects[object] })
   order = query.order("name")
   locale.sort_by(edit lines, line => line.name)
-  if seat_of(order.field) is some(seat) { lines.sort_by(line => game.value(seat, line.object) else 0) }
+  if seat_of(order.field) is some(seat) {
+    lines.sort_by(line => game.value(seat, line.object) else 0)
+  }
+
   if order.is_descending { lines.reverse() }
   lines
 }

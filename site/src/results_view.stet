@@ -4,6 +4,7 @@ import ../../share/board { Board, dealt_hand }
 import ../../share/standings { Standing, headline, standings_in }
 import ./clues { journey, trades_by }
 import ./history { History }
+import ./hunch_views { HunchTally }
 import ./pictures { Named }
 import ./price_list { PriceList }
 import ./wording { figure, signed }
@@ -16,6 +17,7 @@ pub view ResultsView(game: Board) {
       <hgroup>
         <h1>{headline(game)}</h1>
         <p>"{game.title} is over. Here's what you wanted all along."</p>
+        <HunchTally game={game}/>
       </hgroup>
     </div>
     <div class="board-columns">
@@ -41,14 +43,18 @@ view StandingRow(game: Board, standing: Standing) {
       <small>"{signed(standing.score - standing.opening_score)} by trading"</small>
       <strong>{standing.score}</strong>
     </p>
-    for start in dealt_hand(standing.seat) { <Journey game={game} seat={standing.seat} start={start}/> }
+    for start in dealt_hand(standing.seat) {
+      <Journey game={game} seat={standing.seat} start={start}/>
+    }
   </li>
 }
 
 view Journey(game: Board, seat: Size, start: Size) {
   <ol class="journey">
     for step, object in journey(trades_by(game.offers, seat), start) key step {
-      <li><span><Named name={game.objects[object]}/>" {figure(game.value(seat, object))}"</span></li>
+      <li>
+        <span><Named name={game.objects[object]}/>" {figure(game.value(seat, object))}"</span>
+      </li>
     }
   </ol>
 }

@@ -29,7 +29,9 @@ pub view Stalls(game: Board, edit picks: Picks) {
           <h2>{game.who(seat)}</h2>
           <span class="score">"Total " <strong>{figure(game.score(seat))}</strong></span>
         </header>
-        for object in game.hand(seat) { <Tile game={game} seat={seat} object={object} picks={edit @picks}/> }
+        for object in game.hand(seat) {
+          <Tile game={game} seat={seat} object={object} picks={edit @picks}/>
+        }
       </li>
     }
   </ul>
@@ -48,12 +50,19 @@ view Tile(game: Board, seat: Size, object: Size, edit picks: Picks) {
     }
   }
 
-  <button class="plain tile" disabled={not game.is_my_turn()} aria-pressed={@is_picked and game.is_my_turn()} on.click={toggle()}>
+  <button
+    class="plain tile"
+    disabled={not game.is_my_turn()}
+    aria-pressed={@is_picked and game.is_my_turn()}
+    on.click={toggle()}
+  >
     <Picture name={game.objects[object]}/>
     <span class="tile-name">{game.objects[object]}</span>
     <span class="price-tag">{figure(game.value(seat, object))}</span>
     if @picks.own(game) is some(offered) and game.gain(seat, object, offered) is some(gain) {
-      <small class="lure" class.success={gain > 0} class.danger={gain < 0}>"{signed(gain)} for them"</small>
+      <small class="lure" class.success={gain > 0} class.danger={gain < 0}>
+        "{signed(gain)} for them"
+      </small>
     }
   </button>
 }

@@ -6,7 +6,9 @@ import ./pictures { Named }
 import ./wording { signed }
 
 pub view SwapLine(game: Board, swap: Swap) {
-  <p class="swap-line"><Named name={game.objects[swap.given]}/>" for "<Named name={game.objects[swap.wanted]}/></p>
+  <p class="swap-line">
+    <Named name={game.objects[swap.given]}/>" for "<Named name={game.objects[swap.wanted]}/>
+  </p>
 }
 
 // What each side stands to gain, as far as the viewer may know.
@@ -19,7 +21,9 @@ pub view Gains(game: Board, swap: Swap) {
 
 view Gain(game: Board, seat: Size, given: Size, received: Size) {
   if game.gain(seat, given, received) is some(gain) {
-    <span class="badge" class.success={gain > 0} class.danger={gain < 0}>"{game.who(seat)} {signed(gain)}"</span>
+    <span class="badge" class.success={gain > 0} class.danger={gain < 0}>
+      "{game.who(seat)} {signed(gain)}"
+    </span>
   } else if foresee(trades_by(game.offers, seat), given, received) is some(verdict) {
     <VerdictBadge verdict={verdict} prefix="You: "/>
   } else {
@@ -28,5 +32,7 @@ view Gain(game: Board, seat: Size, given: Size, received: Size) {
 }
 
 pub view VerdictBadge(verdict: Verdict, prefix: Str = "") {
-  <span class="badge" class.success={verdict is :better} class.danger={verdict is :worse}>"{prefix}{verdict.name}"</span>
+  <span class="badge" class.success={verdict is :better} class.danger={verdict is :worse}>
+    "{prefix}{verdict.name}"
+  </span>
 }

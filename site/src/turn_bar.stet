@@ -33,11 +33,26 @@ view MyTurn(game: Board, edit picks: Picks, is_overdue: Bool) {
     } else {
       <p>"Pick one of your objects and one of a rival's."</p>
     }
-    if is_overdue { <p class="danger">"Your time is up, so the others may skip you."</p> }
+    if is_overdue {
+      <p class="danger">"Your time is up, so the others may skip you."</p>
+    }
   </div>
   <div class="row">
-    <button class="primary" disabled={@planned is none} on.click={if @planned is some(swap) { await propose(swap) }}>"Offer this swap"</button>
-    <button on.click={await Server.trading.pass(game.id, game.turn); @picks = Picks {}}>"Pass"</button>
+    <button
+      class="primary"
+      disabled={@planned is none}
+      on.click={if @planned is some(swap) { await propose(swap) }}
+    >
+      "Offer this swap"
+    </button>
+    <button
+      on.click={
+        await Server.trading.pass(game.id, game.turn)
+        @picks = Picks {}
+      }
+    >
+      "Pass"
+    </button>
   </div>
 }
 

@@ -16,7 +16,9 @@ pub view Verdicts(game: Board) {
     }
     for trade in @newest_first {
       <div class="verdict">
-        <p><Named name={game.objects[trade.given]}/>" → "<Named name={game.objects[trade.received]}/></p>
+        <p>
+          <Named name={game.objects[trade.given]}/>" → "<Named name={game.objects[trade.received]}/>
+        </p>
         <VerdictBadge verdict={trade.verdict}/>
       </div>
     }
@@ -31,8 +33,11 @@ pub view Notices(game: Board) {
     restart on @closed
 
     for offer in @closed {
-      if not @announced.has(offer) and notice(game, offer) is some(text) { toasts.show(text, duration: 8s) }
+      if not @announced.has(offer) and notice(game, offer) is some(text) {
+        toasts.show(text, duration: 8s)
+      }
     }
+
     @announced = @closed
   }
 }
