@@ -35,6 +35,10 @@ pub fn Board.whom(self, seat: Size) -> Text {
 // Rounds are counted from 1.
 pub fn Board.round(self) -> Int { min(@turn / @players.size + 1, rounds) }
 
+pub fn Board.progress(self) -> Text {
+  if @phase is :last_call { "Last call" } else { "Round {@round()} of {rounds}" }
+}
+
 pub fn Board.is_my_turn(self) -> Bool { @mover == @my_seat }
 
 pub fn Board.open_offers(self) -> List<Offer> { @offers.filter(offer => offer.is_open()) }

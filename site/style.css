@@ -62,6 +62,15 @@ form.card { max-width: none }
 }
 .how-to-play strong { display: block; color: var(--foreground) }
 
+/* The list of games */
+.game-cards { display: grid; grid-template-columns: repeat(auto-fill, minmax(min(16rem, 100%), 1fr)); gap: 1rem }
+.game-card { display: flex; flex-direction: column; gap: .25rem; color: inherit; text-decoration: none }
+.game-card > * { margin: 0 }
+.game-card > .row { margin-top: auto; padding-top: .5rem }
+.game-card .picture { margin-inline-end: .3rem; font-size: 2.2rem }
+.game-card.my-move { border-color: var(--tag); background: var(--spotlight) }
+.game-card:hover { border-color: var(--primary) }
+
 /* Before the deal */
 .invitation { align-items: center; justify-items: center; justify-content: center; text-align: center }
 .invitation > * { align-self: center; justify-self: center }

@@ -12,9 +12,9 @@ pub fn is_player(user: User, game: Game) -> Bool { game.players.has(user.id) }
 
 pub fn is_host(user: User, game: Game) -> Bool { game.host_id == user.id }
 
-// The games in which the user has a seat, with their ids, newest first.
-pub fn own_games(db: State, user: User) -> List<(Text, Game)> {
-  db.games.all_with_key(it => it.player, user.id).reversed().to_list()
+// The games in which the user has a seat, newest first.
+pub fn own_game_ids(db: State, user: User) -> List<Text> {
+  db.games.all_with_key(it => it.player, user.id).reversed().keys()
 }
 
 // A stranger can't tell a game that they aren't in from one that doesn't exist.

@@ -1,6 +1,8 @@
 // What a player is shown of their games.
 import server/backend { User }
 import ../share/board { Board, Player }
+import ../share/setup { hand_size }
+import ../share/standings { headline }
 import ./access
 import ./lobby { Lobby, lobby_for, player_name }
 import ./state { State }
@@ -34,8 +36,52 @@ fn board_for(db: State, user: User, id: Str) -> Board {
   }
 }
 
-pub data ListedGame { key id: Text, title: Text }
+// Games are listed in this order.
+pub type Stage = my_move | their_move | gathering | over
+
+// `objects` are the user's own, or two from the collection before the deal.
+pub data ListedGame {
+  key id: Text,
+  title: Text,
+  players: List<Text>,
+  objects: List<Text>,
+  stage: Stage,
+  news: Text,
+}
 
 export query mine(user: User, db: State) -> List<ListedGame> {
-  access.own_games(db, user).map(((id, game)) => ListedGame { id, title: game.title })
+  access.own_game_ids(db, user)
+    .map(id => listed(show(user, db, id)))
+    .sorted_by(game => Int(game.stage))
+}
+
+fn listed(shown: ShownGame) -> ListedGame {
+  match shown {
+    :gathering(game) => ListedGame {
+      id: game.id,
+      title: game.title,
+      players: game.guests.map(guest => guest.name),
+      objects: game.objects[..hand_size].map(name => Text(name)),
+      stage: :gathering,
+      news: "Waiting for the deal",
+    }
+    :dealt(game) => ListedGame {
+      id: game.id,
+      title: game.title,
+      players: game.players.map(player => player.name),
+      objects: game.hand(game.my_seat).map(object => game.objects[object]),
+      stage: stage_of(game),
+      news: if game.phase is :over { headline(game) } else { game.progress() },
+    }
+  }
+}
+
+fn stage_of(game: Board) -> Stage {
+  if game.phase is :over {
+    :over
+  } else if game.is_waiting_for_me() {
+    :my_move
+  } else {
+    :their_move
+  }
 }

@@ -1,8 +1,9 @@
-import test_tabs { open_tab }
+import test_tabs { css, open_tab }
 import server/scenarios { anonymous }
 import ./account { join_by_form, joined, signed_in }
+import ./hosting { hosted }
 import ./main { play }
-import ./party { party_of_three }
+import ./party { dealt_to, party_of_three }
 
 test "a newcomer has no games, and a sign-out clears every tab" with scenarios, test_tabs {
   play(() => {
@@ -35,5 +36,30 @@ test "a stranger can't see a game, and nor can an admin" with scenarios {
     expect anonymous().send(looking) fails e and e.kind is :signed_out
     expect joined("mal").send(looking) fails e and e.kind is :not_found
     expect signed_in("admin").send(looking) fails e and e.kind is :not_found
+  })
+}
+
+test "the list has the games that wait for you first, and finished ones last"
+    with scenarios, test_tabs {
+  play(() => {
+    my_turn = dealt_to([joined("Ann"), joined("Bo")])
+    (me, my_name) = (copy my_turn.clients[0], my_turn.names()[0])
+    (their_turn, my_answer, finished) =
+      (dealt_to(my_turn.clients), dealt_to(my_turn.clients), dealt_to(my_turn.clients))
+    their_turn.pass_until(if their_turn.names()[0] == my_name { 5 } else { 4 })
+    if my_answer.names()[0] == my_name {
+      my_answer.pass_until(1)
+      _ = my_answer.offer(2, 0)
+    } else {
+      _ = my_answer.offer(0, 2)
+    }
+
+    my_answer.pass_to_the_end()
+    finished.pass_to_the_end()
+    _ = (hosted(me), hosted(my_turn.clients[1]))
+
+    result = headline(finished.board(if finished.names()[0] == my_name { 0 } else { 1 }))
+    expect me.open_tab("/").texts(css(".game-card .badge")).join(", ")
+      == "Last call, Your move, Round 1 of 6, Your move, Round 3 of 6, Waiting for the deal, {result}"
   })
 }

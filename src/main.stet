@@ -13,6 +13,7 @@ import server/http
 import server/private_rows
 import server/saved_state
 import ./access
+import ./games
 import ./people
 import ./routes
 import ./secrecy  // so that a release proves it
@@ -21,6 +22,9 @@ import ./trading
 
 // No other code can look at a private row.
 claim never uses private_rows.read_as except [access.own_hunch, access.shown_values, access.verdict]
+
+// Values only get out through the query that secrecy.stet proves to keep a player's own hidden.
+claim never uses access.shown_values except [games.show]
 
 // Nobody can get a verdict without making the swap.
 claim never uses access.verdict except [trading.accept]

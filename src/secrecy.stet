@@ -1,5 +1,6 @@
-// Proofs that a player can't learn their own values before the end. Nothing calls these. Each one
-// asks a query twice, with the player's values replaced in between, and claims the same answer.
+// The proof that a player isn't sent their own values before the end. Nothing calls it. It shows a
+// game twice, with the player's values replaced in between, and claims the same answer. The claims
+// in main.stet leave no other way for a query to get at values.
 import server/backend { User }
 import server/private_rows { Private }
 import ../share/terms { Value }
@@ -19,13 +20,14 @@ pub fn board_hides_own_values(
   edit db: State,
   user: User,
   id: Text,
+  asked_id: Text,
   take other: Private<List<Value>>,
 ) -> ProofOnly<Bool> fails nothing {
   claim result
 
   if is_over(db, id) { return proof_only(true) }
-  before = answer(() => games.show(user, db, id))
+  before = answer(() => games.show(user, db, asked_id))
   db.values.put((id, user.id), other)
-  after = answer(() => games.show(user, db, id))
+  after = answer(() => games.show(user, db, asked_id))
   proof_only(identical(before, after))
 }

@@ -40,9 +40,7 @@ pub view BoardView(game: Board) {
 
 view RoundTrack(game: Board) {
   <p class="round-track">
-    <strong>
-      if game.phase is :last_call { "Last call" } else { "Round {game.round()} of {rounds}" }
-    </strong>
+    <strong>{game.progress()}</strong>
     for round in 1..=rounds {
       <span class="pip" class.reached={round <= game.round()}></span>
     }

@@ -17,7 +17,7 @@ pub view History(game: Board) {
         if game.offers.first_where(offer => offer.turn == turn) is some(offer) {
           <OfferEntry game={game} offer={offer}/>
         } else {
-          deed = if game.skipped_turns.has(turn) { "ran out of time" } else { "passed" }
+          deed = if game.skipped_turns.has(Size(turn)) { "ran out of time" } else { "passed" }
           <div class="entry"><p class="deed">"{game.who(turn % game.players.size)} {deed}"</p></div>
         }
       }

@@ -1,7 +1,9 @@
 // The first screen, which lists the user's games.
 import router
-import ../../src/games
+import ../../src/games { ListedGame }
+import ./how_to_play { HowToPlay }
 import ./layout { Shell }
+import ./pictures { Picture }
 
 view HomeScreen() at "/" in Shell {
   live my_games = await Server.games.mine()
@@ -9,15 +11,17 @@ view HomeScreen() at "/" in Shell {
   <main class="flow">
     <header>
       <h1>"Your games"</h1>
-      <CodeForm/>
       <a class="button primary" href="/new">"Host a game"</a>
     </header>
+    <CodeForm/>
     if @my_games.is_empty() {
       <p class="empty">"No games yet. Host one, or join a friend's."</p>
+    } else {
+      <div class="game-cards">
+        for game in @my_games { <GameCard game={game}/> }
+      </div>
     }
-    <ul class="list">
-      for game in @my_games { <li><a href="/games/{game.id}">{game.title}</a></li> }
-    </ul>
+    <section><h2>"How to play"</h2><HowToPlay/></section>
   </main>
 }
 
@@ -25,15 +29,21 @@ view CodeForm() {
   fn look_up(code: Text) { router.push("/join/{code}") }
 
   <form class="row" on.submit={look_up(form)}>
-    <div>
-      <input
-        name="code"
-        aria-label="Invitation code"
-        placeholder="Invitation code"
-        autocomplete="off"
-        required
-      />
-    </div>
+    <div><input name="code" aria-label="Invitation code" placeholder="Invitation code" autocomplete="off" required/></div>
     <button>"Join a game"</button>
   </form>
+}
+
+view GameCard(game: ListedGame) {
+  <a class="card game-card" class.my-move={game.stage is :my_move} href="/games/{game.id}">
+    <span>
+      for name in game.objects { <Picture name={name}/> }
+    </span>
+    <h2>{game.title}</h2>
+    <small class="muted">{game.players.join(", ")}</small>
+    <span class="row">
+      <span class="badge">{game.news}</span>
+      if game.stage is :my_move { <span class="badge primary">"Your move"</span> }
+    </span>
+  </a>
 }

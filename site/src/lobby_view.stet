@@ -60,11 +60,16 @@ pub view LobbyView(game: Lobby) {
 view DealButton(game: Lobby) {
   live refusal = deal_refusal(game.guests.size, game.objects.size)
 
+  fn deal() {
+    // allow(unchecked-edit): The host is watching friends arrive.
+    await Server.dealing.deal(Seen.of(game))
+  }
+
   <div class="row">
     <button
       class="primary"
       disabled={@refusal is not none}
-      on.click={await Server.dealing.deal(Seen.of(game))}
+      on.click={await deal()}
     >
       "Deal"
     </button>
