@@ -36,3 +36,4 @@ The game:
 - Removing a player changes the invitation, so that the old one doesn't let them back in.
 - The host can't leave a game, only call it off.
 - Players in one game who have the same name are numbered, as in "Sam (2)".
+- Any player of a finished game can start a rematch with the same collection, and hosts it. The others are offered a seat until it's dealt or called off, or its host removes someone.

@@ -18,6 +18,7 @@ pub data Board {
   offers: List<Offer>,
   skipped_turns: List<Size>,
   hunches: List<Hunch>,  // the viewer's, for each object
+  rematch_host: Text? = none,
 }
 
 pub fn Board.seats(self) -> List<Size> { List.filled_by(@players.size, seat => seat) }

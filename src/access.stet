@@ -50,6 +50,12 @@ pub fn seat_refusal(db: State, id: Str, game: Game) -> Text? {
   none
 }
 
+// A finished game's players are invited to its rematch, until that's dealt or its code changes.
+pub fn open_rematch(db: State, finished: Play) -> Game? {
+  (id, game) = try db.games.find(it => it.code, try finished.rematch_code)
+  if db.plays.has(id) { none } else { game }
+}
+
 // A game that has been dealt, and the user's place in it.
 pub data Sitting { game: Game, play: Play, seat: Size }
 

@@ -7,6 +7,7 @@ import ./hosting { attic, hosted }
 import ./main { play }
 import ./party { dealt_to }
 import ./people { invited }
+import ./rematch
 import ./seating
 import ./trading
 
@@ -78,4 +79,8 @@ fn set_up_games(name: Str, host: TestClient, friend: TestClient, leaver: TestCli
   wait(2m)
   party.clients[0].send(Server.trading.move_on(party.id, 5))
   _ = party.offer(1, 3)
+
+  finished = dealt_to([copy host, copy friend])
+  finished.pass_to_the_end()
+  _ = host.send(Server.rematch.play_again(finished.id))
 }

@@ -4,6 +4,7 @@ import ../share/board { Board, Player }
 import ../share/setup { hand_size }
 import ../share/standings { headline }
 import ./access
+import ./account
 import ./lobby { Lobby, lobby_for, player_name }
 import ./state { State }
 
@@ -33,6 +34,7 @@ fn board_for(db: State, user: User, id: Str) -> Board {
     offers: market.offers,
     skipped_turns: market.skipped_turns,
     hunches: List.filled_by(market.holders.size, object => access.own_hunch(db, user, id, object)),
+    rematch_host: access.open_rematch(db, play).map(next => account.name_of(db, next.host_id)),
   }
 }
 

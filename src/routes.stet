@@ -8,6 +8,7 @@ import ./games
 import ./hosting
 import ./hunches
 import ./people
+import ./rematch
 import ./reset
 import ./seating
 import ./state { database }
@@ -28,6 +29,7 @@ pub fn add(edit router: backend.Router) {
   hosting.add_routes(edit router)
   hunches.add_routes(edit router)
   people.add_routes(edit router)
+  rematch.add_routes(edit router)
   reset.add_routes(edit router)
   seating.add_routes(edit router)
   trading.add_routes(edit router)

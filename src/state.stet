@@ -36,7 +36,7 @@ pub GameIndexes is store.Indexes<Text, Game> {
 }
 
 // A game gets one of these at the deal.
-pub data Play { market: Market, turn_began: Moment }
+pub data Play { market: Market, turn_began: Moment, rematch_code: Text? = none }
 
 pub fn Play.is_overdue(self, pace: Pace, now: Moment) -> Bool { now >= @turn_began + pace.patience }
 

@@ -29,7 +29,15 @@ view CodeForm() {
   fn look_up(code: Text) { router.push("/join/{code}") }
 
   <form class="row" on.submit={look_up(form)}>
-    <div><input name="code" aria-label="Invitation code" placeholder="Invitation code" autocomplete="off" required/></div>
+    <div>
+      <input
+        name="code"
+        aria-label="Invitation code"
+        placeholder="Invitation code"
+        autocomplete="off"
+        required
+      />
+    </div>
     <button>"Join a game"</button>
   </form>
 }

@@ -66,13 +66,7 @@ view DealButton(game: Lobby) {
   }
 
   <div class="row">
-    <button
-      class="primary"
-      disabled={@refusal is not none}
-      on.click={await deal()}
-    >
-      "Deal"
-    </button>
+    <button class="primary" disabled={@refusal is not none} on.click={await deal()}>"Deal"</button>
     <p class="muted">{@refusal else "Nobody can join after the deal."}</p>
   </div>
 }

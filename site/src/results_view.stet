@@ -1,7 +1,9 @@
 // A finished game, with everyone's values revealed.
 import avatar { Avatar }
+import router
 import ../../share/board { Board, dealt_hand }
 import ../../share/standings { Standing, headline, standings_in }
+import ../../src/rematch
 import ./clues { journey, trades_by }
 import ./history { History }
 import ./hunch_views { HunchTally }
@@ -19,6 +21,15 @@ pub view ResultsView(game: Board) {
         <p>"{game.title} is over. Here's what you wanted all along."</p>
         <HunchTally game={game}/>
       </hgroup>
+      <button
+        class="primary"
+        on.click={
+          id = await Server.rematch.play_again(game.id)
+          router.push("/games/{id}")
+        }
+      >
+        if game.rematch_host is some(host) { "Join {host}'s rematch" } else { "Play again" }
+      </button>
     </div>
     <div class="board-columns">
       <div>

@@ -1,0 +1,40 @@
+import tasks
+import test_tabs { css }
+import server/scenarios { wait }
+import ./hosting { lobby_of }
+import ./main { play }
+import ./party { party_of_three }
+
+test "one player starts a rematch, and the others are offered a seat" with scenarios, test_tabs {
+  play(() => {
+    party = party_of_three()
+    expect party.clients[1].send(Server.rematch.play_again(party.id)) fails e
+      and e.message == "Finish this game first."
+    party.pass_to_the_end()
+    (first, second, names) = (party.tab(0), party.tab(1), party.names())
+    second.click("Play again")
+    wait(2s)
+    first.click("Join {names[1]}'s rematch")
+    expect first.texts(css(".guest")) == [names[1], names[0]] and first.count(css(".heap li")) == 6
+  })
+}
+
+test "players who all ask for a rematch at once end up at one table" with scenarios {
+  play(() => {
+    party = party_of_three()
+    party.pass_to_the_end()
+    ids = tasks.map_index(3, seat => party.clients[seat].send(Server.rematch.play_again(party.id)))
+    expect lobby_of(party.clients[0], ids[0]).guests.size == 3
+  })
+}
+
+test "someone who is removed from a rematch can't get back in through the old game" with scenarios {
+  play(() => {
+    party = party_of_three()
+    party.pass_to_the_end()
+    (host, asking) = (copy party.clients[0], Server.rematch.play_again(party.id))
+    (id, _) = (host.send(asking), party.clients[1].send(asking))
+    host.send(Server.hosting.remove_player(id, lobby_of(host, id).guests[1].id))
+    expect party.clients[1].send(asking) != id
+  })
+}
