@@ -32,11 +32,13 @@ pub fn Offer.is_open(self) -> Bool { @status is :open }
 
 // A player's guess at what an object is worth to them.
 pub table Hunch | label: Str {
-  unsure        | "?"
-  junk          | "Junk 1–7"
-  decent        | "Decent 8–13"
-  treasure      | "Treasure 14–20"
+  unsure | "?"
+  junk | "Junk"
+  decent | "Decent"
+  treasure | "Treasure"
 }
+
+pub const hunch_legend = "Junk is 1 to 7, decent 8 to 13, and treasure 14 to 20."
 
 pub fn right_hunch(value: Int) -> Hunch {
   if value <= 7 { :junk } else if value <= 13 { :decent } else { :treasure }

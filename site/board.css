@@ -26,6 +26,7 @@
   border-radius: 1rem;
   background: var(--paper);
 }
+.turn-bar > [role=status] { display: grid; gap: .2rem }
 .turn-bar.my-turn {
   position: sticky;
   top: 4.2rem;
@@ -77,7 +78,7 @@
 .tile:enabled[aria-pressed=true] { box-shadow: 0 0 0 3px var(--primary) }
 .lure { position: absolute; bottom: .2rem }
 .tile .picture { font-size: 2.4rem; line-height: 1.2 }
-.tile-name { font-weight: 600; line-height: 1.2 }
+.tile-name { font-weight: 600; line-height: 1.2; hyphens: auto }
 .price-tag {
   position: absolute;
   top: .35rem;
@@ -96,7 +97,18 @@
 }
 @keyframes arrive { from { scale: .85 } }
 
-.price-list td { padding-block: .25rem }
+.price-list :is(th, td) { padding: .25rem .4rem }
+.price-list .named { display: block; width: max-content; max-width: min(11rem, 30vw); white-space: normal }
+.price-list.crowded th { vertical-align: bottom }
+.price-list.crowded th:nth-child(n + 3) button {
+  width: 2.5rem;
+  height: auto;
+  max-height: 9rem;
+  margin: 0;
+  padding: 0;
+  overflow: hidden;
+  writing-mode: sideways-lr;
+}
 .price {
   display: inline-block;
   width: 2.5rem;
@@ -106,8 +118,8 @@
   line-height: 1.7rem;
   text-align: center;
 }
-.hunch { width: 8.6rem; height: 1.8rem; min-height: 0; padding-block: 0; border-color: var(--border); border-radius: 1rem; font-size: .85rem }
-.hunch-mark { margin-inline-start: .4rem }
+.hunch { width: 6.4rem; height: 1.8rem; min-height: 0; padding-block: 0; border-color: var(--border); border-radius: 1rem; font-size: .85rem }
+.price-list .hunch-mark { display: inline; margin-inline-start: .4rem }
 .held:not(:focus-visible) { outline: 2px solid var(--foreground); outline-offset: -1px; font-weight: 700 }
 
 /* On a phone, open offers come before the stalls. */
@@ -118,7 +130,7 @@
 .offer.to-me h3 { color: inherit; font-weight: 700 }
 .barter { display: grid; grid-template-columns: 1fr 1fr; gap: .5rem; width: 100%; text-align: center }
 .barter > div { display: block; padding: .4rem; border-radius: var(--radius); background: var(--paper) }
-.barter .picture { display: block; margin: 0; font-size: 1.9rem }
+.barter .named .picture { display: block; margin: 0; font-size: 1.9rem }
 .gains { display: flex; flex-wrap: wrap; gap: .3rem }
 .badge.unknown { background: var(--mystery); color: white }
 

@@ -63,6 +63,7 @@ form.card { max-width: none }
 .how-to-play strong { display: block; color: var(--foreground) }
 
 /* The list of games */
+.code-form { max-width: 22rem }
 .game-cards { display: grid; grid-template-columns: repeat(auto-fill, minmax(min(16rem, 100%), 1fr)); gap: 1rem }
 .game-card { display: flex; flex-direction: column; gap: .25rem; color: inherit; text-decoration: none }
 .game-card > * { margin: 0 }

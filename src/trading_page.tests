@@ -119,3 +119,26 @@ test "each trader is told their own verdict, and is reminded if the swap comes u
     expect tabs[1].count(css(".toast")) == 2
   })
 }
+
+test "a hidden tab's title says when it's your move" with test_tabs {
+  play(() => {
+    party = party_of_three()
+    tab = party.tab(1)
+    tab.hide()
+    expect tab.title() == "Attic"
+    party.pass_until(1)
+    expect becomes_true(20s, () => tab.title() == "Your move · Attic")
+  })
+}
+
+test "a pick is dropped if that object goes to someone else" with test_tabs {
+  play(() => {
+    party = party_of_three()
+    turn = party.offer(0, 4)
+    (tab, objects) = (party.tab(1), party.board().objects)
+    for object in [2, 4] { tab.click(css(".tile-name", text: objects[object])) }
+    expect tab.is_enabled("Offer this swap")
+    party.clients[2].send(Server.trading.accept(party.id, turn))
+    expect becomes_true(2s, () => tab.is_disabled("Offer this swap"))
+  })
+}

@@ -20,8 +20,7 @@ pub view BoardView(game: Board) {
   <main class="flow board">
     <header>
       <h1>{game.title}</h1>
-      <RoundTrack game={game}/>
-      <HelpButton/>
+      <div class="row"><RoundTrack game={game}/><HelpButton/></div>
     </header>
     <div class="board-columns">
       <div>

@@ -28,7 +28,7 @@ view HomeScreen() at "/" in Shell {
 view CodeForm() {
   fn look_up(code: Text) { router.push("/join/{code}") }
 
-  <form class="row" on.submit={look_up(form)}>
+  <form class="row code-form" on.submit={look_up(form)}>
     <div>
       <input
         name="code"

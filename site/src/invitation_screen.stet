@@ -1,6 +1,7 @@
 // Where an invitation's link leads.
 import router
 import ../../src/seating
+import ./how_to_play { HowToPlay }
 import ./layout { Shell }
 
 view InvitationScreen(code: Text) at "/join/{code}" in Shell {
@@ -28,5 +29,6 @@ view InvitationScreen(code: Text) at "/join/{code}" in Shell {
         <button class="primary" on.click={sit_down()}>"Take a seat"</button>
       }
     </div>
+    <section><h2>"How to play"</h2><HowToPlay/></section>
   </main>
 }

@@ -1,6 +1,7 @@
 // What the screens share.
 import avatar { Avatar }
 import icons { Icon }
+import tab
 import widgets/dialog
 import widgets/toasts
 import ../../src/account
@@ -26,6 +27,16 @@ pub view Shell(children: view()) in Layout {
   live name = await Server.account.my_name()
 
   task live { await Server.follow_changes() }
+
+  // That rests in a hidden tab, whose title still has to say when it's the player's move.
+  task keep_title_fresh {
+    run while not tab.visible
+
+    loop {
+      await sleep(15s)
+      Server.refresh()
+    }
+  }
 
   <div class="shell">
     <header class="awning">

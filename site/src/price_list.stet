@@ -3,7 +3,7 @@ import fields
 import locale
 import extra/data_table { Column, Query }
 import ../../share/board { Board }
-import ../../share/terms { max_value }
+import ../../share/terms { hunch_legend, max_value }
 import ./hunch_views { HunchMark, HunchPicker }
 import ./pictures { Named }
 
@@ -27,12 +27,12 @@ pub view PriceList(game: Board) {
     on.query: @query = value,
   )
 
-  <section class="card stack price-list">
+  <section class="card stack price-list" class.crowded={game.players.size > 4}>
     <hgroup>
       <h2>"What it's worth to whom"</h2>
       <p>
         "A ring marks who holds each object."
-        if game.phase is not :over { " Your column is for hunches, which only you see." }
+        if game.phase is not :over { " Your column is for hunches, which only you see. {hunch_legend}" }
       </p>
     </hgroup>
     <data_table.Table table={@table} label="Values" cards={false} class="pin-first">
