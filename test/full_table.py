@@ -1,0 +1,143 @@
+#!/usr/bin/env python3
+"""Plays the largest game on the built server, and checks it against a plain model.
+
+Eight players make an offer on each of the 48 turns, and answer about half of them at once. The
+server starts with no data, and prints the codes that it would mail.
+"""
+import http.cookiejar
+import json
+import os
+import random
+import re
+import socket
+import subprocess
+import tempfile
+import time
+import urllib.request
+import uuid
+from pathlib import Path
+
+SEATS = 8
+MAILED_CODE = re.compile(r"mail: +(\w+-\w+-\w+)\n")
+
+
+def eventually(attempt):
+    for _ in range(300):
+        if found := attempt():
+            return found
+        time.sleep(0.1)
+    raise TimeoutError("the server didn't get there in 30 seconds")
+
+
+class Player:
+    def __init__(self, port, log, name):
+        self.port = port
+        cookies = urllib.request.HTTPCookieProcessor(http.cookiejar.CookieJar())
+        self.browser = urllib.request.build_opener(urllib.request.ProxyHandler({}), cookies)
+        account = dict(name=name, email=f"{name}@example.com", password="a-long-password")
+        already_logged = len(log.read_text())
+        self.call("account/join", **account)
+        mailed = eventually(lambda: MAILED_CODE.search(log.read_text()[already_logged:]))
+        self.call("account/join", code=mailed[1], **account)
+
+    def call(self, export, **arguments):
+        request = urllib.request.Request(
+            f"http://127.0.0.1:{self.port}/_calls/{export}",
+            json.dumps(arguments).encode(),
+            {"Content-Type": "application/json", "Idempotency-Key": str(uuid.uuid4())},
+        )
+        with self.browser.open(request, timeout=30) as reply:
+            return json.loads(reply.read() or "null")
+
+    def board(self, game):
+        return self.call("games/show", id=game)["dealt"]
+
+
+def deal(players):
+    host = players[0]
+    objects = "\n".join(f"Thing {number}".ljust(40, "!") for number in range(40))
+    game = host.call("hosting/create", chosen=dict(title="Full table", objects=objects))
+    code = host.call("games/show", id=game)["gathering"]["code"]
+    for friend in players[1:]:
+        friend.call("seating/sit_down", code=code)
+    host.call("dealing/deal", seen=host.call("games/show", id=game)["gathering"])
+    return game, sorted(players, key=lambda player: player.board(game)["my_seat"])
+
+
+def in_a_word(gain):
+    return "better" if gain > 0 else "worse" if gain < 0 else "equal"
+
+
+def play(game, seated):
+    dice = random.Random(1)
+    values = [seated[seat - 1].board(game)["players"][seat]["values"] for seat in range(SEATS)]
+    assert all(len(set(prices)) == SEATS for prices in zip(*values))
+    holders = [thing // 2 for thing in range(2 * SEATS)]
+    open_offers = {}
+
+    def propose(turn):
+        seat = turn % SEATS
+        given, wanted = dice.choice([
+            (mine, theirs)
+            for mine, holder in enumerate(holders) if holder == seat
+            for theirs, rival in enumerate(holders) if rival != seat
+            if {mine, theirs} not in map(set, open_offers.values())
+        ])
+        assert "values" not in seated[seat].board(game)["players"][seat]
+        seated[seat].call(
+            "trading/propose", id=game, turn=turn, given=given, responder=holders[wanted], wanted=wanted
+        )
+        open_offers[turn] = (given, wanted)
+
+    def accept(turn):
+        given, wanted = open_offers[turn]
+        proposer, responder = holders[given], holders[wanted]
+        seated[responder].call("trading/accept", id=game, turn=turn)
+        holders[given], holders[wanted] = responder, proposer
+        for other, things in list(open_offers.items()):
+            if given in things or wanted in things:
+                del open_offers[other]
+
+        board = seated[proposer].board(game)
+        outcome = board["offers"][turn]["status"]["accepted"]
+        assert outcome["for_proposer"] == in_a_word(values[proposer][wanted] - values[proposer][given])
+        assert outcome["for_responder"] == in_a_word(values[responder][given] - values[responder][wanted])
+        assert board["holders"] == holders
+        assert [offer["turn"] for offer in board["offers"] if offer["status"] == "open"] == list(open_offers)
+
+    for turn in range(6 * SEATS):
+        propose(turn)
+        if dice.random() < 0.5:
+            accept(dice.choice(list(open_offers)))
+    while open_offers:
+        accept(dice.choice(list(open_offers)))
+
+    board = seated[0].board(game)
+    assert board["phase"] == "over"
+    assert [player["values"] for player in board["players"]] == values
+
+
+def is_listening(port):
+    with socket.socket() as probe:
+        return probe.connect_ex(("127.0.0.1", port)) == 0
+
+
+def main():
+    port = int(os.environ["PORT"])
+    with tempfile.TemporaryDirectory() as folder:
+        log = Path(folder, "log")
+        settings = dict(os.environ, SMTP="log", DATA=f"{folder}/data")
+        with log.open("w") as output:
+            server = subprocess.Popen([os.environ["PROGRAM"]], env=settings, stdout=output, stderr=output)
+        try:
+            eventually(lambda: is_listening(port))
+            play(*deal([Player(port, log, f"player{number}") for number in range(SEATS)]))
+        except BaseException:
+            print(log.read_text()[-2000:])
+            raise
+        finally:
+            server.terminate()
+            server.wait()
+
+
+main()
