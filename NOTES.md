@@ -23,7 +23,7 @@ The game:
 - An object changes hands only when one holder has offered the swap and the other accepts it.
 - An offer lapses if either object changes hands. An offer that has closed never reopens, even if the objects come back.
 - The verdict after a swap compares the trader's two hidden values exactly, and says only better, worse or equal.
-- A finished game never changes.
+- A finished game's result never changes.
 - The winner is whoever's two objects add up to the most, by their own values. A tie is shared.
 
 ## Other rules
@@ -37,3 +37,5 @@ The game:
 - The host can't leave a game, only call it off.
 - Players in one game who have the same name are numbered, as in "Sam (2)".
 - Any player of a finished game can start a rematch with the same collection, and hosts it. The others are offered a seat until it's dealt or called off, or its host removes someone.
+- A hunch is junk (1 to 7), decent (8 to 13) or treasure (14 to 20). It can be changed until the end, and doesn't count toward the score.
+- Every player sees every offer and its answer.

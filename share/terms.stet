@@ -32,10 +32,10 @@ pub fn Offer.is_open(self) -> Bool { @status is :open }
 
 // A player's guess at what an object is worth to them.
 pub table Hunch | label: Str {
-  unsure | "?"
-  junk | "Junk"
-  decent | "Decent"
-  treasure | "Treasure"
+  unsure        | "?"
+  junk          | "Junk"
+  decent        | "Decent"
+  treasure      | "Treasure"
 }
 
 pub const hunch_legend = "Junk is 1 to 7, decent 8 to 13, and treasure 14 to 20."

@@ -26,7 +26,7 @@ claim never uses private_rows.read_as except [access.own_hunch, access.shown_val
 // Values only get out through the query that secrecy.stet proves to keep a player's own hidden.
 claim never uses access.shown_values except [games.show]
 
-// Nobody can get a verdict without making the swap.
+// Only accepting a swap can ask for a verdict.
 claim never uses access.verdict except [trading.accept]
 
 fn main() {

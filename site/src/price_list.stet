@@ -32,7 +32,9 @@ pub view PriceList(game: Board) {
       <h2>"What it's worth to whom"</h2>
       <p>
         "A ring marks who holds each object."
-        if game.phase is not :over { " Your column is for hunches, which only you see. {hunch_legend}" }
+        if game.phase is not :over {
+          " Your column is for hunches, which only you see. {hunch_legend}"
+        }
       </p>
     </hgroup>
     <data_table.Table table={@table} label="Values" cards={false} class="pin-first">
