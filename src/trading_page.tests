@@ -26,6 +26,7 @@ test "a player picks two objects and offers them, and the rival accepts" with te
 
     wait(2s)
     expect third.texts(css(".offer .badge")) == [first_gain, second_gain]
+    expect third.texts(css(".offer h3")) == ["{names[0]} offered {names[1]}"]
     expect third.count(css(".offer button")) == 0
     expect second.texts(css(".offer .badge")) == [first_gain, "You ?"]
     expect second.texts(css(".barter dt, .barter dd"))
@@ -102,7 +103,10 @@ test "each trader is told their own verdict, and is reminded if the swap comes u
       word = in_a_word(party.values(seat)[received] - party.values(seat)[given])
       expect tabs[seat].texts(css(".verdict > *"))
         == ["{objects[given]} → {objects[received]}", Text(word)]
-      expect tabs[seat].texts(css(".toast"))[0].lower_ascii().starts_with(word)
+      notice = copy tabs[seat].texts(css(".toast"))[0]
+      expect notice.lower_ascii().starts_with(word)
+      expect notice.contains("{objects[received]} is worth")
+        and notice.contains(" {objects[given]}.")
     }
 
     expect tabs[2].count(css(".verdict, .toast")) == 0
