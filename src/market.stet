@@ -1,7 +1,7 @@
 // The rules of play. A Market has all that the players know in common, and none of their values.
 import server/store
 import ../share/setup { hand_size, max_players, min_players }
-import ../share/terms { Offer, Outcome, Phase, Swap, Verdict, rounds }
+import ../share/terms { Offer, Outcome, Phase, Status, Swap, Verdict, rounds }
 
 pub type SeatCount = Int where min_players <= it <= max_players
 
@@ -50,8 +50,17 @@ pub type Market {
   claim every method {
     if (old self).phase() is :over { self == old self }
   }
-  // Only accepting an offer moves an object.
+  // An offer keeps the terms that were proposed.
+  claim every method {
+    every at, offer in old @offers {
+      @offers.get(at) is some(kept) and kept.swap == offer.swap and kept.turn == offer.turn
+    }
+  }
+  // Only accepting an offer moves an object, and only proposing adds an offer.
   claim every method except [accept] { @holders == old @holders }
+  claim every method except [propose] { @offers.size == old @offers.size }
+  // Answering or withdrawing an offer doesn't use a turn, or give one back.
+  claim every method except [pass, propose, move_on] { @turn == old @turn }
 
 pub Market is store.Row
 
@@ -62,6 +71,7 @@ pub fn Market.new(seats: SeatCount) -> Market {
 }
 
 pub fn Market.phase(self) -> Phase {
+  claim (result is :taking_turns) == (@turn < @seats * 6)
   claim (result is :over)
     == (@turn == @seats * 6 and every offer in @offers { offer.status is not :open })
 
@@ -84,15 +94,33 @@ fn Market.check_turn(self, seat: Int, turn: Int) {
 
 pub fn Market.pass(edit self, seat: Int, turn: Int) {
   claim succeeds == (turn == old @turn and turn < @seats * 6 and seat == turn % @seats)
-  claim if succeeds { @turn == turn + 1 }
+  claim if fails { self == old self } else { self == Market { ..old self, turn: turn + 1 } }
 
   @check_turn(seat, turn)
   @turn += 1
 }
 
 pub fn Market.propose(edit self, swap: Swap, turn: Int) {
-  claim if succeeds {
-    turn == old @turn and swap.proposer == turn % @seats and @turn == turn + 1
+  // On their turn, a player can offer either object for any of a rival's, unless that swap is
+  // already on offer, in either direction.
+  claim succeeds
+    == (turn == old @turn
+      and turn < @seats * 6
+      and swap.proposer == turn % @seats
+      and swap.responder != swap.proposer
+      and @holders.get(swap.given) == swap.proposer
+      and @holders.get(swap.wanted) == swap.responder
+      and every offer in old @offers {
+        pair = (offer.swap.given, offer.swap.wanted)
+        offer.status is not :open
+          or (pair != (swap.given, swap.wanted) and pair != (swap.wanted, swap.given))
+      })
+
+  // The offer has just the terms that were asked for, and it uses up the turn.
+  claim if fails {
+    self == old self
+  } else {
+    @offers == old @offers + [Offer { turn, swap, status: :open }] and @turn == turn + 1
   }
 
   @check_turn(swap.proposer, turn)
@@ -118,6 +146,22 @@ pub fn Market.propose(edit self, swap: Swap, turn: Int) {
 
 // Goes on without someone who is late. That skips their turn, or ends the last call.
 pub fn Market.move_on(edit self, seat: Int, turn: Int, is_overdue: Bool) {
+  // Once the time is up, anyone can do this, apart from the player whose turn it is.
+  spec is_last_call = (old self).phase() is :last_call
+  claim succeeds
+    == (is_overdue
+      and turn == old @turn
+      and (is_last_call or (turn < @seats * 6 and seat != turn % @seats)))
+
+  // Skipping a turn leaves every offer as it was.
+  claim if fails {
+    self == old self
+  } else if is_last_call {
+    @phase() is :over
+  } else {
+    @turn == turn + 1 and @offers == old @offers
+  }
+
   if @phase() is :over { fail Refusal.game_is_over }
   if turn != @turn { fail Refusal.turn_is_over }
   if @mover() == seat { fail Refusal.own_turn }
@@ -138,7 +182,16 @@ pub fn Market.move_on(edit self, seat: Int, turn: Int, is_overdue: Bool) {
 // ## Answering an offer
 
 // Returns the place in `offers` of the one that was made on `turn`.
-pub fn Market.find(self, turn: Int) -> Size? { @offers.find_where(offer => offer.turn == turn) }
+pub fn Market.find(self, turn: Int) -> Size? {
+  // The claims below find their offer with this too, so only this one would notice a slip here.
+  claim if result is some(at) {
+    @offers.get(at)?.turn == turn
+  } else {
+    every offer in @offers { offer.turn != turn }
+  }
+
+  @offers.find_where(offer => offer.turn == turn)
+}
 
 pub fn Market.find_open(self, turn: Int) -> Size {
   at = @find(turn) else fail Refusal.no_such_offer
@@ -207,13 +260,36 @@ fn after_swap(offer: Offer, made: Swap) -> Offer {
 }
 
 pub fn Market.refuse(edit self, seat: Int, turn: Int) {
+  // The responder can refuse an open offer at any time, and nobody else can.
+  claim succeeds == ((old self).open_swap(turn) is some(swap) and swap.responder == seat)
+  claim if fails { self == old self } else { @has_only_closed(old self, turn, :refused) }
+
   at = @find_open(turn)
   if @offers[at].swap.responder != seat { fail Refusal.not_your_answer }
   @offers[at].status = :refused
 }
 
 pub fn Market.withdraw(edit self, seat: Int, turn: Int) {
+  // The proposer can withdraw an open offer at any time, and nobody else can.
+  claim succeeds == ((old self).open_swap(turn) is some(swap) and swap.proposer == seat)
+  claim if fails { self == old self } else { @has_only_closed(old self, turn, :withdrawn) }
+
   at = @find_open(turn)
   if @offers[at].swap.proposer != seat { fail Refusal.not_your_offer }
   @offers[at].status = :withdrawn
+}
+
+// The terms of the offer that was made on `turn`, if that's still open.
+pub spec fn Market.open_swap(self, turn: Int) -> Swap? {
+  at = @find(turn) else return none
+  if @offers[at].status is :open { @offers[at].swap } else { none }
+}
+
+// Whether the one change since `was` is that the offer that was made on `turn` has this status.
+pub spec fn Market.has_only_closed(self, was: Market, turn: Int, status: Status) -> Bool {
+  at = was.find(turn) else return false
+  @offers == was.offers.with_item_at(at, Offer { ..was.offers[at], status })
+    and @turn == was.turn
+    and @holders == was.holders
+    and @skipped_turns == was.skipped_turns
 }
