@@ -7,7 +7,7 @@ import server/private_rows { Private }
 import server/saved_state
 import server/store
 import ../share/setup { ObjectName, Pace, Title, max_objects, max_players }
-import ../share/terms { Hunch, Value }
+import ../share/terms { Hunch, Offer, Swap, Value }
 import ./market { Market }
 import ./roles { Role }
 
@@ -107,6 +107,18 @@ pub State is saved_state.Stored {
       turns_are_respected(before, after, tx.user_id, tx.now),
     )
     proved require kept_turns
+
+    kept_clock = tx.keeps_rule(
+      "the clock starts when a turn or the last call does, and at no other time",
+      clock_follows_turns(before, after, tx.now),
+    )
+    proved require kept_clock
+
+    kept_offers = tx.keeps_rule(
+      "an offer keeps its terms, and is only closed by someone who may close it",
+      offers_are_respected(before, after, tx.user_id, tx.now),
+    )
+    proved require kept_offers
 
     kept_swaps = tx.keeps_rule(
       "a swap takes one player's offer and the other's consent",

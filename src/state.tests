@@ -1,7 +1,7 @@
 // These tests break each rule in `State.rules` on purpose. The mutations never do, so nothing else
 // would notice if a rule were weakened or removed. The same works for a rule that you add.
 
-import ./market { offer_now, pass_to_the_end }
+import ./market { Refusal, offer_now, pass_to_the_end }
 
 fn anns_game(code: Str, take players: List<Text> = ["ann", "bo"]) -> Game {
   Game {
@@ -26,18 +26,42 @@ fn sample_state() -> State {
 
 fn opening_play() -> Play { Play { market: Market(2), turn_began: Moment.epoch() } }
 
-// Returns whether the rules let `user_id` make this edit, once `waited` has passed since the deal.
-fn is_allowed(
-  user_id: Str,
-  role: Int = 0,
-  waited: Duration = 0s,
-  make_edit: fn(edit State),
-) -> Bool {
+// Returns whether the rules let `user_id` make this edit.
+fn is_allowed(user_id: Str, role: Int = 0, make_edit: fn(edit State)) -> Bool {
   before = sample_state()
-  var after = copy before, tx = saved_state.fake_tx(user_id, Moment.epoch() + waited, role)
+  var after = copy before, tx = saved_state.fake_tx(user_id, Moment.epoch(), role)
   make_edit(edit after)
   saved_state.run_rules(before, after, edit tx)
   tx.broken_rule is none  // It's an Error, whose text() is the rule's message, or else its name.
+}
+
+// Has `user_id` change a game's market, `waited` after its turn began. Several rules are about
+// that, so this returns the name of the first that's broken, or "allowed".
+fn ruling(
+  user_id: Str,
+  was: Market,
+  now: Market,
+  waited: Duration = 0s,
+  restarts_clock: Bool? = none,
+) -> Text {
+  var before = sample_state(), tx = saved_state.fake_tx(user_id, Moment.epoch() + waited)
+  before.plays.put("dealt", Play { market: was, turn_began: Moment.epoch() })
+  var after = copy before, moved = Play { market: now, turn_began: Moment.epoch() }
+  if restarts_clock else (now.turn != was.turn) { moved.turn_began = tx.now }
+  after.plays.put("dealt", moved)
+  saved_state.run_rules(before, after, edit tx)
+  tx.broken_rule.map(rule => Text(rule.text())) else "allowed"
+}
+
+fn market_after(start: Market, move: fn(edit Market) fails Refusal) -> Market {
+  var moved = copy start
+  move(edit moved)
+  moved
+}
+
+// Ann has offered Bo object 0 for the one that's wanted.
+fn with_offer(wanted: Size = 2) -> Market {
+  market_after(Market(2), (edit it) => offer_now(edit it, 0, wanted))
 }
 
 test "only staff can set someone else's name" {
@@ -72,29 +96,62 @@ test "the players, objects and values never change after the deal" {
 }
 
 test "only players move, and nobody loses a turn before their time is up" {
-  var passed = opening_play()
-  passed.market.pass(0, 0)
-  expect is_allowed("ann", db => db.plays.put("dealt", passed))
-  expect not is_allowed("bo", waited: 119s, db => db.plays.put("dealt", passed))
-  expect is_allowed("bo", waited: 120s, db => db.plays.put("dealt", passed))
-  expect not is_allowed("cy", waited: 120s, db => db.plays.put("dealt", passed))
+  (was, now) = (Market(2), market_after(Market(2), (edit it) => it.pass(0, 0)))
+  expect ruling("ann", was, now) == "allowed"
+  expect ruling("bo", was, now, 119s).starts_with("only players move")
+  expect ruling("bo", was, now, 120s) == "allowed"
+  expect ruling("cy", was, now, 120s).starts_with("only players move")
+}
+
+test "the clock starts with each turn, and not when an offer is answered" {
+  was = with_offer()
+  passed = market_after(was, (edit it) => it.pass(1, 1))
+  refused = market_after(was, (edit it) => it.refuse(1, 0))
+  expect ruling("bo", was, passed, 1m, restarts_clock: true) == "allowed"
+  expect ruling("bo", was, passed, 1m, restarts_clock: false).starts_with("the clock")
+  expect ruling("bo", was, refused, 1m, restarts_clock: false) == "allowed"
+  expect ruling("bo", was, refused, 1m, restarts_clock: true).starts_with("the clock")
+}
+
+test "an offer keeps its terms" {
+  expect ruling(each("ann", "bo"), with_offer(2), with_offer(3)).starts_with("an offer keeps")
+}
+
+test "only the responder answers an offer, only the proposer withdraws it, and nobody reopens it" {
+  was = with_offer()
+  (entitled, other, now) = each(
+    ("bo", "ann", market_after(was, (edit it) => it.accept(1, 0, :equal, :equal))),
+    ("bo", "ann", market_after(was, (edit it) => it.refuse(1, 0))),
+    ("ann", "bo", market_after(was, (edit it) => it.withdraw(0, 0))),
+  )
+  expect ruling(entitled, was, now) == "allowed"
+  expect ruling(other, was, now, 1h).starts_with("an offer keeps")
+  expect ruling(entitled, now, was).starts_with("an offer keeps")
+}
+
+test "the last call gets its full time" {
+  was = market_after(with_offer(), (edit it) => pass_to_the_end(edit it))
+  (user, now) = (each("ann", "bo"), market_after(was, (edit it) => it.move_on(0, 12, true)))
+  expect ruling(user, was, now, 119_999ms).starts_with("an offer keeps")
+  expect ruling(user, was, now, 120s) == "allowed"
 }
 
 test "a finished game never changes" {
-  var replayed = opening_play()
-  replayed.market.move_on(1, 0, true)
-  pass_to_the_end(edit replayed.market)
-  expect not is_allowed("ann", db => db.plays.put("over", replayed))
+  finished = market_after(Market(2), (edit it) => pass_to_the_end(edit it))
+  replayed = market_after(Market(2), (edit it) => {
+    it.move_on(1, 0, true)
+    pass_to_the_end(edit it)
+  })
+
+  expect ruling("ann", finished, replayed) == "a finished game never changes"
 }
 
 test "a swap takes one player's offer and the other's consent" {
-  var moved = opening_play()
-  offer_now(edit moved.market, 0, 2)
-  expect is_allowed("ann", db => db.plays.put("dealt", moved))
-  expect not is_allowed("bo", waited: 1h, db => db.plays.put("dealt", moved))
+  expect ruling("ann", Market(2), with_offer()) == "allowed"
+  expect ruling("bo", Market(2), with_offer(), 1h).starts_with("a swap takes")
 
-  moved.market.accept(1, 0, :equal, :equal)
-  expect not is_allowed("ann", db => db.plays.put("dealt", moved))
+  forced = market_after(with_offer(), (edit it) => it.accept(1, 0, :equal, :equal))
+  expect ruling("ann", Market(2), forced).starts_with("a swap takes")
 }
 
 test "nobody changes someone else's hunches" {

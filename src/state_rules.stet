@@ -40,12 +40,56 @@ inline fn turns_are_respected(before: State, after: State, user_id: Str, time: M
     seat = game.players.find(user_id) else return false
     now.market.turn == was.market.turn
       or (now.market.turn - 1 == was.market.turn
-        and (seat == was.market.turn % was.market.seats
-          or time >= was.turn_began + game.pace.patience))
+        and (seat == was.market.turn % was.market.seats or is_time_up(game, was, time)))
   })
 }
 
-// A new offer has to be the user's own, and an object only moves by an offer that was made to them.
+inline fn is_time_up(game: Game, play: Play, time: Moment) -> Bool {
+  match game.pace {
+    :live => time >= play.turn_began + 2m
+    :relaxed => time >= play.turn_began + 24h
+  }
+}
+
+// Otherwise a move could leave the next player short of time, or buy its own player more.
+inline fn clock_follows_turns(before: State, after: State, time: Moment) -> Bool {
+  after.plays.all_changes(before.plays, (_, old_play, new_play) => {
+    now = new_play else return true
+    if old_play is some(was) and was.market.turn == now.market.turn {
+      now.turn_began == was.turn_began
+    } else {
+      now.turn_began == time
+    }
+  })
+}
+
+// The last call lasts while an offer is open, so this also keeps it from being cut short.
+inline fn offers_are_respected(before: State, after: State, user_id: Str, time: Moment) -> Bool {
+  after.plays.all_changes(before.plays, (id, old_play, new_play) => {
+    (some(was), some(now)) = (old_play, new_play) else return true
+    game = before.games.get(id) else return false
+    seat = game.players.find(user_id) else return false
+    every at, offer in was.market.offers {
+      Swap { proposer, given, responder, wanted } = offer.swap
+      holders = (now.market.holders.get(given), now.market.holders.get(wanted))
+      now.market.offers.get(at) is some(kept)
+        and kept.swap == offer.swap
+        and kept.turn == offer.turn
+        and (kept.status == offer.status
+          or (offer.status is :open and match kept.status {
+            :open => true
+            :accepted(_) => seat == responder and holders.0 == responder and holders.1 == proposer
+            :refused => seat == responder
+            :withdrawn => seat == proposer
+            :lapsed => holders.0 != proposer or holders.1 != responder
+            :expired => was.market.turn == was.market.seats * 6 and is_time_up(game, was, time)
+          }))
+    }
+  })
+}
+
+// A new offer has to be the user's own, and uses their turn. An object only moves by an offer that
+// was made to them.
 inline fn swaps_take_two(before: State, after: State, user_id: Str) -> Bool {
   after.plays.all_changes(before.plays, (id, old_play, new_play) => {
     (some(was), some(now)) = (old_play, new_play) else return true
@@ -53,7 +97,10 @@ inline fn swaps_take_two(before: State, after: State, user_id: Str) -> Bool {
     seat = game.players.find(user_id) else return false
     is_own_offer = now.market.offers.size == was.market.offers.size
       or (now.market.offers.size == was.market.offers.size + 1
-        and now.market.offers[was.market.offers.size].swap.proposer == seat)
+        and now.market.offers[was.market.offers.size] is Offer { turn, swap, status: :open }
+        and swap.proposer == seat
+        and turn == was.market.turn
+        and turn < now.market.turn)
     is_agreed = now.market.holders == was.market.holders or was.market.offers.any(offer => {
       offer.status is :open
         and offer.swap.responder == seat
