@@ -13,9 +13,9 @@ export mutation create(_user: User, chosen: Setup) -> After<NewGame, Text> {
   After(NewGame { chosen, code: invite_code.draw() })
 }
 
-data NewGame { chosen: Setup, code: Text }
+pub data NewGame { chosen: Setup, code: Text }
 
-NewGame is backend.Change {
+pub NewGame is backend.Change {
   fn save(self, user: User, edit db: State, edit tx: Tx) -> Text {
     id = tx.new_id()
     db.games.insert(id, Game {
@@ -56,9 +56,9 @@ export mutation remove_player(_user: User, id: Text, player_id: Text) -> After<R
   After(Removal { id, player_id, new_code: invite_code.draw() })
 }
 
-data Removal { id: Text, player_id: Text, new_code: Text }
+pub data Removal { id: Text, player_id: Text, new_code: Text }
 
-Removal is backend.Change {
+pub Removal is backend.Change {
   fn save(self, user: User, edit db: State, edit _tx: Tx) {
     var game = access.game_to_set_up(db, user, @id)
     seating.unseat(edit game, @player_id)

@@ -13,6 +13,7 @@ import server/http
 import server/private_rows
 import server/saved_state
 import ./access
+import ./call_secrecy  // so that a release proves it
 import ./games
 import ./people
 import ./routes
@@ -22,6 +23,7 @@ import ./trading
 
 // No other code can look at a private row.
 claim never uses private_rows.read_as except [access.own_hunch, access.shown_values, access.verdict]
+claim never uses private_rows.Private.read_for_index
 
 // Values only get out through the query that secrecy.stet proves to keep a player's own hidden.
 claim never uses access.shown_values except [games.show]

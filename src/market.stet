@@ -193,7 +193,7 @@ pub fn Market.find(self, turn: Int) -> Size? {
   @offers.find_where(offer => offer.turn == turn)
 }
 
-pub fn Market.find_open(self, turn: Int) -> Size {
+fn Market.find_open(self, turn: Int) -> Size {
   at = @find(turn) else fail Refusal.no_such_offer
   match @offers[at].status {
     :open => at
@@ -201,6 +201,12 @@ pub fn Market.find_open(self, turn: Int) -> Size {
     :withdrawn => fail Refusal.offer_withdrawn
     :accepted(_) | :refused | :expired => fail Refusal.offer_closed
   }
+}
+
+pub fn Market.find_to_answer(self, seat: Int, turn: Int) -> Size {
+  at = @find_open(turn)
+  if @offers[at].swap.responder != seat { fail Refusal.not_your_answer }
+  at
 }
 
 pub fn Market.accept(
@@ -244,10 +250,8 @@ pub fn Market.accept(
     }
   }
 
-  chosen = @find_open(turn)
+  chosen = @find_to_answer(seat, turn)
   swap = copy @offers[chosen].swap
-  if swap.responder != seat { fail Refusal.not_your_answer }
-
   order = @offers.count(offer => offer.status is :accepted(_))
   @offers = @offers.map(offer => after_swap(offer, swap))
   @offers[chosen].status = :accepted(Outcome { order, for_proposer, for_responder })
@@ -264,8 +268,7 @@ pub fn Market.refuse(edit self, seat: Int, turn: Int) {
   claim succeeds == ((old self).open_swap(turn) is some(swap) and swap.responder == seat)
   claim if fails { self == old self } else { @has_only_closed(old self, turn, :refused) }
 
-  at = @find_open(turn)
-  if @offers[at].swap.responder != seat { fail Refusal.not_your_answer }
+  at = @find_to_answer(seat, turn)
   @offers[at].status = :refused
 }
 

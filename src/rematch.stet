@@ -12,9 +12,9 @@ export mutation play_again(_user: User, id: Text) -> After<Rematch, Text> {
   After(Rematch { id, code: invite_code.draw() })
 }
 
-data Rematch { id: Text, code: Text }
+pub data Rematch { id: Text, code: Text }
 
-Rematch is backend.Change {
+pub Rematch is backend.Change {
   fn save(self, user: User, edit db: State, edit tx: Tx) -> Text {
     access.Sitting { game, play, .. } = access.sitting(db, user, @id)
     if play.market.phase() is not :over { fail calls.invalid("Finish this game first.") }

@@ -7,10 +7,10 @@ import ../share/terms { Value }
 import ./games
 import ./state { State }
 
-type Answer<T, E> = replied(T) | refused(E)
+pub type Answer<T, E> = replied(T) | refused(E)
 
 // A refusal could give a secret away too, so it's compared as well.
-fn answer<T, E>(ask: fn() -> T fails E) -> Answer<T, E> {
+pub fn answer<T, E>(ask: fn() -> T fails E) -> Answer<T, E> {
   :replied(ask() catch refusal { return :refused(refusal) })
 }
 

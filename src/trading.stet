@@ -52,8 +52,19 @@ export mutation accept(user: User, edit db: State, edit tx: Tx, id: Text, turn: 
       )
   }
 
-  access.Sitting { game, play, .. } = access.sitting(db, user, id)
-  at = play.market.find_open(turn) catch refusal { fail calls.invalid(refusal.message) }
+  // No value is looked at until the swap is sure to be made, so that no refusal can depend on one.
+  claim before access.verdict {
+    (old db).games.row(id) is some(seated)
+      and (old db).plays.row(id) is some(was)
+      and was.market.open_swap(turn) is some(swap)
+      and seated.players.get(swap.responder) == user.id
+  }
+
+  access.Sitting { game, play, seat: own_seat } = access.sitting(db, user, id)
+  at = play.market.find_to_answer(own_seat, turn) catch refusal {
+    fail calls.invalid(refusal.message)
+  }
+
   Swap { proposer, given, responder, wanted } = play.market.offers[at].swap
   for_proposer = access.verdict(db, id, game.players[proposer], given, wanted)
   for_responder = access.verdict(db, id, game.players[responder], wanted, given)

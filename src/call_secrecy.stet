@@ -1,0 +1,176 @@
+// The proofs that no move, or other call about a game, gives away a value or a hunch. Nothing calls
+// them. Each makes one call in two worlds whose secrets differ, and claims that it gets the same
+// reply or refusal, and saves the same things. secrecy.stet has the queries that do show secrets.
+import calls { Edit }
+import server/backend { Tx, User }
+import ../share/setup { Setup }
+import ../share/terms { Hunch, Verdict }
+import ./hosting { NewGame, Removal }
+import ./hunches
+import ./rematch { Rematch }
+import ./seating
+import ./secrecy { Answer, answer }
+import ./state { State }
+import ./trading
+
+pub type Secret = values | hunches
+
+// The first world is `db`. The second is the same, but has `other`'s table for that secret.
+pub data Worlds { db: State, tx: Tx, secret: Secret, other: State }
+
+fn with_secrets_of(other: State, secret: Secret, db: State) -> State {
+  var mixed = copy db
+  match secret {
+    :values => mixed.values = copy other.values
+    :hunches => mixed.hunches = copy other.hunches
+  }
+
+  mixed
+}
+
+// All that a call leaves behind. Its Tx has any mail or job that it started.
+data Run<T, E> { reply: Answer<T, E>, db: State, tx: Tx }
+
+inline fn run<T, E>(
+  take db: State,
+  take tx: Tx,
+  call: fn(edit State, edit Tx) -> T fails E,
+) -> Run<T, E> {
+  reply = answer(() => call(edit db, edit tx))
+  Run { reply, db, tx }
+}
+
+inline fn Worlds.run_both<T, E>(
+  self,
+  call: fn(edit State, edit Tx) -> T fails E,
+) -> (Run<T, E>, Run<T, E>) {
+  (run(copy @db, copy @tx, call), run(with_secrets_of(@other, @secret, @db), copy @tx, call))
+}
+
+spec fn reply_alike<T, E>(first: Run<T, E>, second: Run<T, E>) -> Bool {
+  identical(first.reply, second.reply) and identical(first.tx, second.tx)
+}
+
+spec fn differ_only_in(secret: Secret, first: State, second: State) -> Bool {
+  identical(with_secrets_of(second, secret, first), second)
+}
+
+inline fn Worlds.agree_on<T, E>(
+  self,
+  call: fn(edit State, edit Tx) -> T fails E,
+) -> ProofOnly<Bool> {
+  (first, second) = @run_both(call)
+  proof_only(reply_alike(first, second) and differ_only_in(@secret, first.db, second.db))
+}
+
+// ## Moves
+
+// Only the two verdicts that are saved on the offer depend on a secret. The reply never does.
+pub fn accepting_tells_only_the_verdicts(
+  worlds: Worlds,
+  user: User,
+  id: Text,
+  turn: Int,
+) -> ProofOnly<Bool> fails nothing {
+  claim result
+
+  (first, second) = worlds.run_both((db, tx) => trading.accept(user, edit db, edit tx, id, turn))
+  proof_only(
+    reply_alike(first, second)
+      and (differ_only_in(worlds.secret, first.db, second.db)
+        or verdicts(first.db, id, turn) != verdicts(second.db, id, turn))
+  )
+}
+
+spec fn verdicts(db: State, id: Str, turn: Int) -> (Verdict, Verdict)? {
+  market = (try db.plays.row(id)).market
+  :accepted(outcome) = market.offers[try market.find(turn)].status else return none
+  (outcome.for_proposer, outcome.for_responder)
+}
+
+pub type TradingCall =
+  | propose(given: Size, responder: Size, wanted: Size)
+  | pass
+  | refuse
+  | withdraw
+  | is_overdue
+  | move_on
+
+pub fn trading_ignores_secrets(
+  worlds: Worlds,
+  user: User,
+  id: Text,
+  turn: Int,
+  call: TradingCall,
+) -> ProofOnly<Bool> fails nothing {
+  claim result
+
+  match call {
+    :propose(given, responder, wanted) => worlds.agree_on(
+      (db, tx) => trading.propose(user, edit db, edit tx, id, turn, given, responder, wanted)
+    )
+    :pass => worlds.agree_on((db, tx) => trading.pass(user, edit db, edit tx, id, turn))
+    :refuse => worlds.agree_on((db, tx) => trading.refuse(user, edit db, edit tx, id, turn))
+    :withdraw => worlds.agree_on((db, tx) => trading.withdraw(user, edit db, edit tx, id, turn))
+    :is_overdue => worlds.agree_on((db, tx) => trading.is_overdue(user, db, tx.now, id))
+    :move_on => worlds.agree_on((db, tx) => trading.move_on(user, edit db, edit tx, id, turn))
+  }
+}
+
+pub fn noting_ignores_secrets(
+  worlds: Worlds,
+  user: User,
+  id: Text,
+  object: Size,
+  hunch: Hunch,
+) -> ProofOnly<Bool> fails nothing {
+  claim result
+
+  worlds.agree_on((db, _) => hunches.note(user, edit db, id, object, hunch))
+}
+
+// ## Before and after a game
+
+pub type HostingCall =
+  | create(NewGame)
+  | current_setup
+  | update(Edit<Setup>)
+  | call_off
+  | remove_player(Removal)
+
+pub fn hosting_ignores_secrets(
+  worlds: Worlds,
+  user: User,
+  id: Text,
+  call: HostingCall,
+) -> ProofOnly<Bool> fails nothing {
+  claim result
+
+  match call {
+    :create(change) => worlds.agree_on((db, tx) => change.save(user, edit db, edit tx))
+    :current_setup => worlds.agree_on((db, _) => hosting.current_setup(user, db, id))
+    :update(change) => worlds.agree_on((db, _) => hosting.update(user, edit db, id, change))
+    :call_off => worlds.agree_on((db, _) => hosting.call_off(user, edit db, id))
+    :remove_player(change) => worlds.agree_on((db, tx) => change.save(user, edit db, edit tx))
+  }
+}
+
+pub type SeatingCall = invitation(code: Text) | sit_down(code: Text) | leave(id: Text)
+
+pub fn seating_ignores_secrets(worlds: Worlds, user: User, call: SeatingCall) -> ProofOnly<Bool>
+    fails nothing {
+  claim result
+
+  match call {
+    :invitation(code) => worlds.agree_on((db, _) => seating.invitation(user, db, code))
+    :sit_down(code) => worlds.agree_on((db, _) => seating.sit_down(user, edit db, code))
+    :leave(id) => worlds.agree_on((db, _) => seating.leave(user, edit db, id))
+  }
+}
+
+pub fn rematch_ignores_secrets(worlds: Worlds, user: User, change: Rematch) -> ProofOnly<Bool>
+    fails nothing {
+  claim result
+
+  worlds.agree_on((db, tx) => change.save(user, edit db, edit tx))
+}
