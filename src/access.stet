@@ -103,6 +103,11 @@ pub fn verdict(db: State, id: Str, player_id: Str, given: Size, received: Size) 
   if gain > 0 { :better } else if gain < 0 { :worse } else { :equal }
 }
 
+pub spec fn true_values(db: State, id: Str, player_id: Str) -> List<Value>? {
+  stored = try db.values.row((id, player_id))
+  stored.read(private_rows.read_as(player_id))
+}
+
 pub spec fn is_true_verdict(
   db: State,
   id: Str,
@@ -111,8 +116,7 @@ pub spec fn is_true_verdict(
   received: Size,
   told: Verdict,
 ) -> Bool {
-  stored = db.values.row((id, player_id)) else return false
-  values = stored.read(private_rows.read_as(player_id)) else return false
+  values = true_values(db, id, player_id) else return false
   match told {
     :better => values[received] > values[given]
     :worse => values[received] < values[given]

@@ -1,6 +1,6 @@
 // The proofs that no move, or other call about a game, gives away a value or a hunch. Nothing calls
 // them. Each makes one call in two worlds whose secrets differ, and claims that it gets the same
-// reply or refusal, and saves the same things. secrecy.stet has the queries that do show secrets.
+// reply or refusal, and saves the same things. secrecy.stet has the query that does show secrets.
 import calls { Edit }
 import server/backend { Tx, User }
 import ../share/setup { Setup }

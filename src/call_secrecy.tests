@@ -1,9 +1,10 @@
 import server/scenarios
 import ./main { play }
 
-// Add a route here once it has a proof in secrecy.stet or call_secrecy.stet.
+// Add a route here once it has a proof in secrecy.stet or call_secrecy.stet. `games.mine` has a
+// claim of its own, that it only repeats `games.show`.
 const proved_routes = """
-  games/show
+  games/show games/mine
   hosting/create hosting/current_setup hosting/update hosting/call_off hosting/remove_player
   hunches/note
   rematch/play_again
@@ -26,7 +27,6 @@ test "no route is added without a proof that it keeps the secrets" with scenario
   play(() => {
     known = Set.of("{proved_routes} {account_routes}".words().list().map(name => "/_calls/{name}"))
     others = scenarios.served_routes().map(route => route.1).filter(path => not known.has(path))
-    expect others.sorted()
-      == ["/*", "/_calls/dealing/deal", "/_calls/games/mine", "/assets/*", "/healthz"]
+    expect others.sorted() == ["/*", "/_calls/dealing/deal", "/assets/*", "/healthz"]
   })
 }

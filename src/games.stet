@@ -11,6 +11,27 @@ import ./state { State }
 pub type ShownGame = gathering(Lobby) | dealt(Board)
 
 export query show(user: User, db: State, id: Text) -> ShownGame {
+  // A game is shown to each of its players, and to nobody else, whatever their role.
+  claim succeeds == (db.games.row(id) is some(game) and game.players.has(user.id))
+
+  // A player sees who holds what, and every offer with its answer.
+  claim if succeeds and db.plays.row(id) is some(play) {
+    result is :dealt(shown)
+      and shown.holders == play.market.holders
+      and shown.offers == play.market.offers
+  }
+
+  // Each seat has its own player's values, apart from the viewer's before the end.
+  claim if succeeds and result is :dealt(shown) and db.games.row(id) is some(game) {
+    game.players.get(shown.my_seat) == user.id
+      and shown.players.size == game.players.size
+      and every seat, player_id in game.players {
+        if player_id != user.id or db.plays.row(id)?.market.phase() == :over {
+          shown.players[seat].values == access.true_values(db, id, player_id)
+        }
+      }
+  }
+
   if db.plays.has(id) { return :dealt(board_for(db, user, id)) }
   :gathering(lobby_for(db, user, id, access.own_game(db, user, id)))
 }
@@ -52,6 +73,15 @@ pub data ListedGame {
 }
 
 export query mine(user: User, db: State) -> List<ListedGame> {
+  // The list has only what `show` would tell the user anyway.
+  claim if succeeds {
+    every entry in result {
+      any id in access.own_game_ids(db, user) {
+        show(user, db, id) returns shown and entry == listed(shown)
+      }
+    }
+  }
+
   access.own_game_ids(db, user)
     .map(id => listed(show(user, db, id)))
     .sorted_by(game => Int(game.stage))

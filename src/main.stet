@@ -25,8 +25,10 @@ import ./trading
 claim never uses private_rows.read_as except [access.own_hunch, access.shown_values, access.verdict]
 claim never uses private_rows.Private.read_for_index
 
-// Values only get out through the query that secrecy.stet proves to keep a player's own hidden.
+// Values and hunches only get out through the query that secrecy.stet proves to hide the right
+// ones.
 claim never uses access.shown_values except [games.show]
+claim never uses access.own_hunch except [games.show]
 
 // Only accepting a swap can ask for a verdict.
 claim never uses access.verdict except [trading.accept]

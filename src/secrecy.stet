@@ -1,9 +1,9 @@
-// The proof that a player isn't sent their own values before the end. Nothing calls it. It shows a
-// game twice, with the player's values replaced in between, and claims the same answer. The claims
-// in main.stet leave no other way for a query to get at values.
+// The proofs that a player isn't sent their own values before the end, or anyone else's hunches.
+// Nothing calls them. Each shows a game twice, with the secret replaced in between, and claims the
+// same answer. The claims in main.stet leave no other way for a query to read either.
 import server/backend { User }
 import server/private_rows { Private }
-import ../share/terms { Value }
+import ../share/terms { Hunch, Value }
 import ./games
 import ./state { State }
 
@@ -28,6 +28,22 @@ pub fn board_hides_own_values(
   if is_over(db, id) { return proof_only(true) }
   before = answer(() => games.show(user, db, asked_id))
   db.values.put((id, user.id), other)
+  after = answer(() => games.show(user, db, asked_id))
+  proof_only(identical(before, after))
+}
+
+pub fn board_hides_others_hunches(
+  edit db: State,
+  user: User,
+  asked_id: Text,
+  key: (Text, Text, Int),
+  take other: Private<Hunch>,
+) -> ProofOnly<Bool> fails nothing {
+  claim result
+
+  if key.1 == user.id { return proof_only(true) }
+  before = answer(() => games.show(user, db, asked_id))
+  db.hunches.put(key, other)
   after = answer(() => games.show(user, db, asked_id))
   proof_only(identical(before, after))
 }
