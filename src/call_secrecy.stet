@@ -5,6 +5,7 @@ import calls { Edit }
 import server/backend { Tx, User }
 import ../share/setup { Setup }
 import ../share/terms { Hunch, Verdict }
+import ./dealing { Deal }
 import ./hosting { NewGame, Removal }
 import ./hunches
 import ./rematch { Rematch }
@@ -173,4 +174,28 @@ pub fn rematch_ignores_secrets(worlds: Worlds, user: User, change: Rematch) -> P
   claim result
 
   worlds.agree_on((db, tx) => change.save(user, edit db, edit tx))
+}
+
+// The deal has the new values in its hands, so here those differ between the two runs as well.
+pub fn dealing_ignores_secrets(
+  worlds: Worlds,
+  user: User,
+  one: Deal,
+  other: Deal,
+) -> ProofOnly<Bool> fails nothing {
+  proved require identical(one.seen, other.seen)
+  proved require one.drawn.seat_order == other.drawn.seat_order
+    and one.drawn.object_order == other.drawn.object_order
+  claim result
+
+  first = run(copy worlds.db, copy worlds.tx, (db, tx) => one.save(user, edit db, edit tx))
+  second = run(
+    with_secrets_of(worlds.other, worlds.secret, worlds.db),
+    copy worlds.tx,
+    (db, tx) => other.save(user, edit db, edit tx),
+  )
+  proof_only(
+    reply_alike(first, second)
+      and differ_only_in(worlds.secret, with_secrets_of(second.db, :values, first.db), second.db)
+  )
 }

@@ -4,6 +4,7 @@ import ./main { play }
 // Add a route here once it has a proof in secrecy.stet or call_secrecy.stet. `games.mine` has a
 // claim of its own, that it only repeats `games.show`.
 const proved_routes = """
+  dealing/deal
   games/show games/mine
   hosting/create hosting/current_setup hosting/update hosting/call_off hosting/remove_player
   hunches/note
@@ -27,6 +28,6 @@ test "no route is added without a proof that it keeps the secrets" with scenario
   play(() => {
     known = Set.of("{proved_routes} {account_routes}".words().list().map(name => "/_calls/{name}"))
     others = scenarios.served_routes().map(route => route.1).filter(path => not known.has(path))
-    expect others.sorted() == ["/*", "/_calls/dealing/deal", "/assets/*", "/healthz"]
+    expect others.sorted() == ["/*", "/assets/*", "/healthz"]
   })
 }

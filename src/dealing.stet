@@ -2,7 +2,9 @@
 import calls { Seen }
 import server/backend { After, Tx, User }
 import server/private_rows { Private }
-import ../share/setup { deal_refusal }
+import server/store
+import ../share/setup { deal_refusal, hand_size }
+import ../share/terms { Value }
 import ./access
 import ./lobby { Lobby, lobby_for }
 import ./market { Market }
@@ -11,13 +13,63 @@ import ./state { Play, State }
 
 // `seen` keeps the host from dealing to a table that has changed since they looked.
 export mutation deal(_user: User, seen: Seen<Lobby>) -> After<Deal, ()> {
+  // Each deal gets a shuffle of its own, and takes the first that comes.
+  claim succeeds
+    and shuffle.draw.calls.size == 1
+    and shuffle.draw.calls[0].result == result.value.drawn
+
   After(Deal { seen, drawn: shuffle.draw() })
 }
 
-data Deal { seen: Seen<Lobby>, drawn: Shuffle }
+pub data Deal { seen: Seen<Lobby>, drawn: Shuffle }
 
-Deal is backend.Change {
+pub Deal is backend.Change {
   fn save(self, user: User, edit db: State, edit tx: Tx) {
+    spec dealt_id = @seen.value.id
+
+    // The seats and the objects go in the orders that were drawn, and none is lost or doubled.
+    claim if succeeds {
+      (old db).games.row(dealt_id) is some(was)
+        and db.games.row(dealt_id) is some(now)
+        and now.players == arrange(was.players, @drawn.seat_order)
+        and now.objects == arrange(was.objects, @drawn.object_order)
+        and is_permutation(now.players, was.players)
+        and is_permutation(now.objects, was.objects)
+    }
+
+    // Play starts at the first turn, and each seat holds the next two objects in that order.
+    claim if succeeds {
+      db.plays.row(dealt_id) is some(Play { market, .. })
+        and db.games.row(dealt_id)?.players.size == market.seats
+        and market.turn == 0
+        and market.offers.is_empty()
+        and every object, holder in market.holders { holder == object / 2 }
+    }
+
+    // Each player gets the values that were drawn for their seat. `State.rules` sees to it that
+    // nobody has two.
+    claim if succeeds
+        and db.games.row(dealt_id) is some(now)
+        and now.players.all_distinct(it => it) {
+      every seat, player_id in now.players {
+        access.true_values(db, dealt_id, player_id) is some(values)
+          and values == @drawn.values_for(seat, now.players.size * 2)
+      }
+    }
+
+    // No two players have the same value for an object.
+    claim if succeeds
+        and db.games.row(dealt_id) is some(now)
+        and now.players.all_distinct(it => it) {
+      every one in now.players {
+        every other in now.players {
+          access.true_values(db, dealt_id, one) is some(ones)
+            and access.true_values(db, dealt_id, other) is some(others)
+            and (one == other or every object, value in ones { others.get(object) != value })
+        }
+      }
+    }
+
     id = @seen.value.id
     var game = access.game_to_set_up(db, user, id)
     @seen.check_unchanged(
@@ -31,14 +83,22 @@ Deal is backend.Change {
     game.players = arrange(game.players, @drawn.seat_order)
     game.objects = arrange(game.objects, @drawn.object_order)
     opening = Market(game.players.size)
-    for seat, player_id in game.players {
-      db.values.put(
-        (id, player_id),
-        Private(player_id, @drawn.values_for(seat, opening.holders.size)),
-      )
-    }
-
+    hand_out_values(edit db.values, id, game.players, @drawn)
     db.games.put(id, game)
     db.plays.put(id, Play { market: opening, turn_began: tx.now })
+  }
+}
+
+fn hand_out_values(
+  edit values: store.Table<(Text, Text), Private<List<Value>>>,
+  id: Str,
+  players: [Text],
+  drawn: Shuffle,
+) {
+  for seat, player_id in players {
+    values.put(
+      (id, player_id),
+      Private(player_id, drawn.values_for(seat, players.size * hand_size)),
+    )
   }
 }

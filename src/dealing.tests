@@ -1,9 +1,43 @@
 import calls { Edit }
+import server/backend { fake_user }
+import server/private_rows
+import server/saved_state
 import server/scenarios
+import ../share/setup { ObjectName, Pace }
 import ./account { joined }
 import ./hosting { attic, hosted }
 import ./main { play }
 import ./seating
+import ./state { Game }
+
+// Runs the real deal without a server, which is quick enough to do many times. The game's id is
+// "game", and its players and objects are named "0", "1" and so on.
+pub fn dealt_state(players: Size, objects: Size, pace: Pace = :live) -> State {
+  game = Game {
+    title: "Attic",
+    host_id: "0",
+    code: "CODE",
+    pace,
+    objects: List.filled_by(objects, number => ObjectName("{number}")),
+    players: List.filled_by(players, number => "{number}"),
+  }
+
+  var db = State {}, tx = saved_state.fake_tx("0", Moment.epoch())
+  db.games.put("game", game)
+  host = fake_user("0")
+  deal(host, Seen.of(lobby_for(db, host, "game", game))).value.save(host, edit db, edit tx)
+  db
+}
+
+pub fn game_in(db: State) -> Game { db.games.get("game") else panic("it has no game") }
+
+// Everyone's values, by seat.
+pub fn values_in(db: State) -> List<List<Value>> {
+  game_in(db).players.map(player_id => {
+    stored = db.values.get(("game", player_id)) else panic("they have no values")
+    copy stored.read(private_rows.read_as(player_id)) else panic("those aren't theirs")
+  })
+}
 
 test "a deal needs two players, and two objects for each" with scenarios {
   play(() => {
@@ -41,4 +75,37 @@ test "after the deal, nobody joins, leaves, edits or deals again" with scenarios
     ]
     for reply in replies { expect reply.contains("This game has already started.") }
   })
+}
+
+// Each count should be about 200. The limits are five standard deviations from that.
+test "the deal picks the objects, hands them out and seats the players, all at random" {
+  games = List.filled_by(1600, _ => game_in(dealt_state(3, 8)))
+
+  // The last two places are those of the objects that sit the game out.
+  for place in 0..8 {
+    for object in 0..8 {
+      expect 134 <= games.count(game => game.objects[place] == "{object}") <= 266
+    }
+  }
+
+  for order in ["012", "021", "102", "120", "201", "210"] {
+    expect 135 <= games[..1200].count(game => game.players.join("") == order) <= 265
+  }
+}
+
+// Two values that are drawn apart fall in about 360 of their 400 ways in this many deals, or of 380
+// if they're for one object. If one followed from the other, there would be 20.
+test "no value that's dealt says what any other is" {
+  deals = List.filled_by(1000, _ => values_in(dealt_state(3, 6)).flat_map(values => copy values))
+  for one in 0..18 {
+    for other in 0..one {
+      expect Set.of(deals.map(values => (values[one], values[other]))).size >= 320
+    }
+  }
+}
+
+test "every size of table is dealt, with just enough objects or with the most" {
+  players = each(2..=8)
+  values = values_in(dealt_state(players, each(players * 2, 40)))
+  expect values.size == players and values.all(own => own.size == players * 2)
 }

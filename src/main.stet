@@ -14,10 +14,12 @@ import server/private_rows
 import server/saved_state
 import ./access
 import ./call_secrecy  // so that a release proves it
+import ./dealing
 import ./games
 import ./people
 import ./routes
 import ./secrecy  // so that a release proves it
+import ./shuffle
 import ./state { database }
 import ./trading
 
@@ -29,6 +31,9 @@ claim never uses private_rows.Private.read_for_index
 // ones.
 claim never uses access.shown_values except [games.show]
 claim never uses access.own_hunch except [games.show]
+
+// Only the deal sees the values before they're saved.
+claim never uses shuffle.Shuffle.values_for except [dealing.Deal.save]
 
 // Only accepting a swap can ask for a verdict.
 claim never uses access.verdict except [trading.accept]

@@ -18,6 +18,7 @@ import uuid
 from pathlib import Path
 
 SEATS = 8
+THINGS = [f"Thing {number}".ljust(40, "!") for number in range(40)]
 MAILED_CODE = re.compile(r"mail: +(\w+-\w+-\w+)\n")
 
 
@@ -55,7 +56,7 @@ class Player:
 
 def deal(players):
     host = players[0]
-    objects = "\n".join(f"Thing {number}".ljust(40, "!") for number in range(40))
+    objects = "\n".join(THINGS)
     game = host.call("hosting/create", chosen=dict(title="Full table", objects=objects))
     code = host.call("games/show", id=game)["gathering"]["code"]
     for friend in players[1:]:
@@ -72,6 +73,7 @@ def play(game, seated):
     dice = random.Random(1)
     values = [seated[seat - 1].board(game)["players"][seat]["values"] for seat in range(SEATS)]
     assert all(len(set(prices)) == SEATS for prices in zip(*values))
+    assert set(seated[0].board(game)["objects"]) != set(THINGS[: 2 * SEATS]), "the deal didn't pick at random"
     holders = [thing // 2 for thing in range(2 * SEATS)]
     open_offers = {}
 
