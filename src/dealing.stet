@@ -39,7 +39,8 @@ pub Deal is backend.Change {
 
     // Play starts at the first turn, and each seat holds the next two objects in that order.
     claim if succeeds {
-      db.plays.row(dealt_id) is some(Play { market, .. })
+      (old db).plays.row(dealt_id) is none
+        and db.plays.row(dealt_id) is some(Play { market, .. })
         and db.games.row(dealt_id)?.players.size == market.seats
         and market.turn == 0
         and market.offers.is_empty()
@@ -80,7 +81,10 @@ pub Deal is backend.Change {
       fail calls.invalid(reason)
     }
 
+    spec guests = game.players
     game.players = arrange(game.players, @drawn.seat_order)
+    proof permutation_distinct(game.players, guests, it => it)
+    prove game.players.has(game.host_id)
     game.objects = arrange(game.objects, @drawn.object_order)
     opening = Market(game.players.size)
     hand_out_values(edit db.values, id, game.players, @drawn)

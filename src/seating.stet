@@ -3,6 +3,7 @@ import calls
 import server/backend { User }
 import ./access
 import ./account
+import ./invite_code
 import ./state { Game, State }
 
 // `game_id` is only given to someone who has a seat. `refusal` says why they can't take one.
@@ -21,6 +22,12 @@ export query invitation(user: User, db: State, code: Text) -> Invitation {
 
 // Returns the game's id.
 export mutation sit_down(user: User, edit db: State, code: Text) -> Text {
+  // It takes the game's invitation to get a seat.
+  claim if succeeds {
+    (old db).games.row(result)?.code == invite_code.tidy(code)
+      and db.games.row(result)?.players.has(user.id) == true
+  }
+
   var (id, game) = access.invited_game(db, code)
   if access.is_player(user, game) { return id }
   if access.seat_refusal(db, id, game) is some(reason) { fail calls.forbidden(reason) }

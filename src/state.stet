@@ -30,6 +30,11 @@ pub data GameIndexes { player: store.Index<Text>, code: store.Index<Text> }
 
 pub GameIndexes is store.Indexes<Text, Game> {
   fn add_keys(edit self, _id: Text, game: Game) {
+    // A game is found by its own code, and no other.
+    claim every code: Text {
+      @code.has(code) == ((old @code).has(code) or code == game.code)
+    }
+
     @code.add_unique(game.code)
     for player_id in game.players { @player.add(player_id) }
   }
@@ -83,14 +88,27 @@ pub State is saved_state.Stored {
       only_own_name or tx.role >= Role.staff.rank(),
     )
 
-    tx.guard_rule(
+    kept_seating = tx.keeps_rule(
       "nobody is seated by someone else, or unseated except by the host",
       players_seat_themselves(before, after, tx.user_id),
     )
+    proved require kept_seating
+
+    kept_seats =
+      tx.keeps_rule("the host has a seat, and nobody has two", seats_stay_sound(before, after))
+    proved require kept_seats
 
     only_own_hunches = hunches.all_changes(before.hunches, (key, _, _) => key.1 == tx.user_id)
     kept_hunches = tx.keeps_rule("nobody changes someone else's hunches", only_own_hunches)
     proved require kept_hunches
+
+    hunches_in_time = hunches.all_changes(before.hunches, (key, _, _) => {
+      before.plays.get(key.0) is some(play) and play.market.phase() is not :over
+    })
+
+    kept_hunches_in_time =
+      tx.keeps_rule("hunches only change while a game is being played", hunches_in_time)
+    proved require kept_hunches_in_time
 
     kept_hosts =
       tx.keeps_rule("only the host sets a game up", only_hosts_set_up(before, after, tx.user_id))

@@ -73,7 +73,7 @@ test "only staff can set someone else's name" {
 test "only the host sets a game up" {
   user = each("ann", "bo")
   renamed = Game { ..anns_game("gathering"), title: "Loft" }
-  expect is_allowed(user, db => db.games.put("new", anns_game("new", []))) == (user == "ann")
+  expect is_allowed(user, db => db.games.put("new", anns_game("new", ["ann"]))) == (user == "ann")
   expect is_allowed(user, db => db.games.put("gathering", renamed)) == (user == "ann")
   expect is_allowed(user, db => db.games.remove("gathering")) == (user == "ann")
   expect is_allowed(user, db => db.plays.put("gathering", opening_play())) == (user == "ann")
@@ -85,6 +85,12 @@ test "nobody is seated by someone else, or unseated except by the host" {
     (anns_game("gathering", ["ann", "bo", "cy"]), anns_game("gathering", ["ann"]))
   expect is_allowed(user, db => db.games.put("gathering", with_cy)) == (user == "cy")
   expect is_allowed(user, db => db.games.put("gathering", without_bo)) == (user != "cy")
+}
+
+test "the host has a seat, and nobody has two" {
+  expect not is_allowed("ann", db => db.games.put("gathering", anns_game("gathering", ["bo"])))
+  twice = anns_game("gathering", ["ann", "bo", "bo"])
+  expect not is_allowed("bo", db => db.games.put("gathering", twice))
 }
 
 test "the players, objects and values never change after the deal" {
@@ -158,4 +164,10 @@ test "nobody changes someone else's hunches" {
   user = each("ann", "bo")
   expect is_allowed(user, db => db.hunches.put(("dealt", "bo", 0), Private("bo", Hunch.junk)))
     == (user == "bo")
+}
+
+test "hunches only change while a game is being played" {
+  id = each("gathering", "dealt", "over")
+  expect is_allowed("bo", db => db.hunches.put((id, "bo", 0), Private("bo", Hunch.junk)))
+    == (id == "dealt")
 }

@@ -20,6 +20,19 @@ inline fn players_seat_themselves(before: State, after: State, user_id: Str) -> 
   })
 }
 
+inline fn seats_stay_sound(before: State, after: State) -> Bool {
+  after.games.all_changes(before.games, (_, old_game, new_game) => {
+    game = new_game else return true
+    has_sound_seats(game) or (old_game is some(was) and not has_sound_seats(was))
+  })
+}
+
+inline fn has_sound_seats(game: Game) -> Bool {
+  game.players.has(game.host_id) and every seat, id in game.players {
+    every earlier in 0..seat { game.players[earlier] != id }
+  }
+}
+
 inline fn deals_are_final(before: State, after: State) -> Bool {
   after.games.all_changes(before.games, (id, was, _) => was is none or not before.plays.has(id))
     and after.values.all_changes(before.values, (key, _, _) => not before.plays.has(key.0))
