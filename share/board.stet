@@ -49,12 +49,18 @@ pub fn Board.is_waiting_for_me(self) -> Bool {
 }
 
 pub fn Board.hand(self, seat: Size) -> List<Size> {
+  claim result == @held_by(seat)
+
   var held = List<Size>()
   for object, holder in @holders {
     if holder == seat { held.push(object) }
   }
 
   held
+}
+
+pub spec fn Board.held_by(self, seat: Int) -> List<Int> {
+  range_list(0, @holders.size).filter(object => @holders.get(object) == seat)
 }
 
 pub fn dealt_hand(seat: Size) -> List<Size> {
@@ -76,7 +82,17 @@ pub fn Board.worth(self, seat: Size, objects: [Size]) -> Int? {
   }
 }
 
-pub fn Board.score(self, seat: Size) -> Int? { @worth(seat, @hand(seat)) }
+pub fn Board.score(self, seat: Size) -> Int? {
+  claim if result is some(points) { points == @true_score(seat) }
+
+  @worth(seat, @hand(seat))
+}
+
+// What a player holds, added up by their own values.
+pub spec fn Board.true_score(self, seat: Int) -> Int {
+  values = @players.get(seat)?.values else []
+  @held_by(seat).sum(object => values.get(object) else 0)
+}
 
 pub fn Board.gain(self, seat: Size, given: Size, received: Size) -> Int? {
   (try @value(seat, received)) - (try @value(seat, given))

@@ -5,9 +5,27 @@ pub data Standing { key seat: Size, place: Int, score: Int, opening_score: Int }
 
 // Best first. It's empty until the end, since the viewer's own score is hidden.
 pub fn standings_in(game: Board) -> List<Standing> {
+  // Once no values are hidden, every player is listed, with what they hold at their own values.
+  claim if every player in game.players { player.values is not none } {
+    result.size == game.players.size and result.all_distinct(standing => standing.seat)
+  } else {
+    result.is_empty()
+  }
+
+  claim every standing in result {
+    standing.seat < game.players.size and standing.score == game.true_score(standing.seat)
+  }
+
+  // A player wins exactly when nobody has more, so a tie is shared.
+  claim every standing in result {
+    (standing.place == 1)
+      == every seat in 0..game.players.size { game.true_score(seat) <= standing.score }
+  }
+
   scores = game.seats().filter_map(seat => game.score(seat))
   opening_scores = game.seats().filter_map(seat => game.worth(seat, dealt_hand(seat)))
   if scores.size < game.players.size { return [] }
+  prove every seat, score in scores { score == game.true_score(seat) }
   game.seats()
     .map(seat => Standing {
       seat,
