@@ -4,7 +4,8 @@ import server/two_worlds
 import ./account { signed_in }
 import ./hosting { attic }
 import ./main { play }
-import ./party { party_of_three }
+import ./party { dealt_to, party_of_three }
+import ./rematch
 import ./trading
 
 test "hunches outlast a reload, and are marked at the end" with scenarios, test_tabs {
@@ -53,6 +54,12 @@ test "neither a rival nor an admin can tell that a player has a hunch" with scen
     outsiders[0].send(Server.trading.refuse(party.id, party.offer(4, 0)))
     wait(2m)
     outsiders[0].send(Server.trading.move_on(party.id, 3))
-    for outsider in outsiders { _ = outsider.send(Server.hosting.create(attic)) }
+    finished = dealt_to(outsiders)
+    finished.pass_to_the_end()
+    for outsider in outsiders {
+      _ = outsider.send(Server.hosting.create(attic))
+      _ = outsider.post_call(Server.rematch.play_again(party.id))
+      _ = outsider.send(Server.rematch.play_again(finished.id))
+    }
   })
 }
