@@ -3,7 +3,7 @@ import calls { Seen }
 import server/backend { After, Tx, User }
 import server/private_rows { Private }
 import server/store
-import ../share/setup { deal_refusal, hand_size }
+import ../share/setup { deal_refusal, hand_size, max_players }
 import ../share/terms { Value }
 import ./access
 import ./lobby { Lobby, lobby_for }
@@ -89,7 +89,7 @@ pub Deal is backend.Change {
     opening = Market(game.players.size)
     hand_out_values(edit db.values, id, game.players, @drawn)
     db.games.put(id, game)
-    db.plays.put(id, Play { market: opening, turn_began: tx.now })
+    db.plays.insert(id, Play { market: opening, turn_began: tx.now })
   }
 }
 
@@ -99,6 +99,13 @@ fn hand_out_values(
   players: [Text],
   drawn: Shuffle,
 ) {
+  require players.size <= max_players
+  claim if players.all_distinct(it => it) {
+    every seat, player_id in players {
+      values.row((id, player_id)) == Private(player_id, drawn.values_for(seat, players.size * 2))
+    }
+  }
+
   for seat, player_id in players {
     values.put(
       (id, player_id),

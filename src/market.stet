@@ -65,6 +65,9 @@ pub type Market {
 pub Market is store.Row
 
 pub fn Market.new(seats: SeatCount) -> Market {
+  claim result.seats == seats and result.turn == 0 and result.offers.is_empty()
+  claim every object, holder in result.holders { holder == object / 2 }
+
   var holders = List<Size>()
   for seat in 0..seats { holders.grow_by(hand_size, seat) }
   Market { seats, holders }
