@@ -27,8 +27,7 @@ import ./trading
 claim never uses private_rows.read_as except [access.own_hunch, access.shown_values, access.verdict]
 claim never uses private_rows.Private.read_for_index
 
-// Values and hunches only get out through the query that secrecy.stet proves to hide the right
-// ones.
+// Values and hunches only get out through the query that secrecy.stet has the proofs for.
 claim never uses access.shown_values except [games.show]
 claim never uses access.own_hunch except [games.show]
 

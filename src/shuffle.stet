@@ -65,6 +65,11 @@ pub fn arrange<T: Copy>(items: [T], order: [Size]) -> List<T> {
     is_permutation(result, items)
   }
 
+  // The deal's claims call this too, so only this one would notice if it ignored the order.
+  claim every place, at in order.filter(it => it < items.size) {
+    place < result.size and identical(result[place], items[at])
+  }
+
   proof order_rearranges(items, order)
   order.filter(at => at < items.size).map(at => copy items[at])
 }
