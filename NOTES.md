@@ -10,17 +10,20 @@ Who may see and do what:
 - A visitor can only join the site, sign in or reset a password.
 - Anyone who is signed in can host a game. The host plays too, and sees no more than any other player.
 - Only a game's players can see it or act in it. Staff and admins look after accounts, and have no say in games.
-- Whoever has a game's invitation can see its name, its host and how many have joined, and can take a seat until the deal. Nobody is seated by someone else.
+- Whoever has a game's invitation can see its name, its host and how many have joined, and can take a seat until the deal. Nobody is seated by someone else, or has two seats.
 - Only the host can edit a game, remove a player, call the game off or deal, and only before the deal.
 - Nobody else sees or changes your hunches.
 
 The game:
 - Your own values never reach your screen before the end. You always see your rivals'.
+- Before the end, the app tells you nothing about your own values except your verdicts, and that they differ from your rivals'. That goes for a refusal too.
+- The deal is fair: each order of play, each choice and order of objects, and each set of values is as likely as any other.
 - No two players have the same value for an object.
 - After the deal, the players, the objects and the values never change.
 - Everyone holds exactly two objects at all times.
-- Players take turns in order, one each in each of six rounds. Nobody loses a turn before their time is up.
+- Players take turns in order, one each in each of six rounds. Nobody loses a turn before their time is up, and nobody cuts the last call short while an offer is open.
 - An object changes hands only when one holder has offered the swap and the other accepts it.
+- An offer keeps the terms that were proposed. Only its responder accepts or refuses it, and only its proposer withdraws it.
 - An offer lapses if either object changes hands. An offer that has closed never reopens, even if the objects come back.
 - The verdict after a swap compares the trader's two hidden values exactly, and says only better, worse or equal.
 - A finished game's result never changes.
@@ -28,7 +31,6 @@ The game:
 
 ## Other rules
 - A game has 2 to 8 players and 4 to 40 objects, no two with the same name. Values are whole numbers from 1 to 20.
-- The order of play is drawn at the deal.
 - A turn is one offer, of one object for one, or a pass. A swap that's already on offer can't be offered again.
 - Whoever made an offer can withdraw it, but doesn't get the turn back.
 - After the last turn comes the last call. The game ends once no offer is open.

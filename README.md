@@ -10,21 +10,35 @@ It's written in Stet. Those commands need Node 22.15 or later, and the scripts n
 Start reading at src/market.stet, which has the rules of play. src/state.stet has what's saved, and src/access.stet says who may see it. The page starts in site/src/app.stet, and share/ has what both sides use.
 
 ## What's proved
-- Showing you an unfinished game gives the same answer whatever your own values are. The only other code that can read them is the verdict on an accepted swap.
+**Secrets** (src/secrecy.stet, src/call_secrecy.stet and src/games.stet)
+- A game is shown to its players and nobody else, with every offer, who holds what, and your rivals' true values.
+- What you're shown of it is the same whatever anyone else's hunches are, and until the end, whatever your own values are. Each entry in your list of games is made from that alone. The list's order is only tested.
+- Every other call about a game, such as a move, gets the same reply or refusal whatever anyone's values and hunches are. It saves the same things too, apart from the two verdicts on an accepted swap. A test fails when a route is added, as a reminder to prove that one too.
 - The verdict that's saved for each trader is the exact comparison of their own two values.
-- Everyone always holds exactly two objects. Those move only when a player accepts an offer that was made to them, and nobody makes an offer in another's name.
-- An open offer lapses when either of its objects changes hands, and other swaps leave it open. One that has closed never reopens.
-- Only a game's players move. A turn is used only by the player whose turn it is, until its time is up, and there are no more than six rounds. That each turn gets its full time is only tested.
-- Only the host edits, calls off or deals a game. The players, objects and values never change after the deal, and nor does a finished game's result.
-- Nobody changes someone else's hunches.
 
-The proofs take Stet's store on trust.
+**The deal** (src/shuffle.stet, src/shuffle_proofs.stet and src/dealing.stet)
+- The seats, the objects and each object's values are shuffled separately, and dealt just as they were drawn. No player or object is lost or doubled, and no two players value an object alike.
+- Your rivals' values don't give yours away. Any guess that no rival has for that object is right in another shuffle, in which every other value is the same.
+- A shuffle makes one random pick for each item, and different picks never give the same order. That every order is therefore equally likely is a counting argument that the prover doesn't make, so the spread of real deals is tested too.
+
+**Play** (src/market.stet, share/standings.stet, and `State.rules`, which is proved of every mutation and also checked on each save)
+- Everyone always holds exactly two objects. Those move only when a player accepts an offer that was made to them, and nobody makes an offer in another's name.
+- An offer keeps the terms that it was saved with. Only its responder accepts or refuses it, and only its proposer withdraws it.
+- An open offer lapses when either of its objects changes hands, and other swaps leave it open. One that has closed never reopens.
+- Only a game's players move, and there are no more than six rounds. Each turn gets its full two minutes or day before anyone else can use it up, and so does the last call before its offers expire.
+- The market allows exactly the moves that the rules do. That the mutations pass it each move as it was sent, and refuse no others, is only tested.
+- A score is what the player holds, added up by their own values. First place goes to exactly those whom nobody beats. The words that announce it are only tested.
+- Only the host edits, calls off or deals a game. The players, objects and values never change after the deal, and nor does a finished game's result.
+- Asking for a seat needs the game's current invitation. Nobody is seated by someone else or has two seats, only the host removes another player, and the host keeps their seat.
+- Nobody changes someone else's hunches, or their own after the end.
+
+The proofs take Stet's store, sign-in and random numbers on trust. They say nothing of how long a reply takes, or of a call that panics. Those about secrets leave out the routes for accounts, though the compiler checks that those never open a private row.
 
 ## What's only tested
-- The deal, including that no two players value an object alike.
-- Invitations and seats. That nobody is seated by someone else is also checked on every save.
-- That strangers and admins can't see a game, and that nobody else can see your hunches.
-- Scores, the winner, and all that the page shows.
+- Whole games of 2 to 8 players against a plain model, with wrong moves and waits that end a millisecond early (src/plain_game.tests), and the largest game on the built server.
+- That a fair request to host, join, deal or note a hunch is accepted. What an invitation shows, that removing a player changes it, and rematches.
+- That visitors are kept out, and who may look after accounts.
+- All that the page shows.
 - Races, stale screens, lost replies, crashes and restarts.
 
 Nothing stops a rival from telling you your values, or someone from taking a second seat with a second account, so the host should look at who has joined before dealing. Nobody is mailed when it's their turn.
