@@ -4,7 +4,7 @@ import calls { Seen }
 import test_tabs { BrowserTab }
 import server/scenarios { TestClient }
 import ../share/board { Board }
-import ../share/setup { Pace, Setup }
+import ../share/setup { Setup }
 import ./account { joined }
 import ./dealing
 import ./games
@@ -20,8 +20,8 @@ pub fn board_of(client: TestClient, id: Str) -> Board {
 
 pub fn party_of_three() -> Party { dealt_to(["Ann", "Bo", "Cy"].map(name => joined(name))) }
 
-pub fn dealt_to(clients: [TestClient], pace: Pace = :live) -> Party {
-  game = hosted(clients[0], clients[1..], Setup { ..attic, pace })
+pub fn dealt_to(clients: [TestClient], chosen: Setup = attic) -> Party {
+  game = hosted(clients[0], clients[1..], chosen)
   clients[0].send(Server.dealing.deal(Seen.of(game)))
   var seated = clients.map(client => copy client)
   for client in clients { seated[board_of(client, game.id).my_seat] = client }

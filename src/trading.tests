@@ -1,7 +1,8 @@
 import tasks
 import server/scenarios { kill, start, wait }
-import ../share/setup { Pace }
+import ../share/setup { Pace, Setup }
 import ./account { joined }
+import ./hosting { attic }
 import ./main { play }
 import ./party { dealt_to, party_of_three }
 
@@ -106,7 +107,7 @@ test "a turn can be skipped only once its time is up, and two presses skip just 
     with scenarios {
   play(() => {
     (pace, patience) = each((Pace.live, 2m), (Pace.relaxed, 24h))
-    party = dealt_to(["Ann", "Bo", "Cy"].map(name => joined(name)), pace)
+    party = dealt_to(["Ann", "Bo", "Cy"].map(name => joined(name)), Setup { ..attic, pace })
     skipping = Server.trading.move_on(party.id, 0)
     wait(patience - 5s)
     expect party.clients[1].send(skipping) fails e and e.message == "Their time isn't up yet."
