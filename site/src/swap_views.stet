@@ -22,7 +22,7 @@ pub view Gains(game: Board, swap: Swap) {
 view Gain(game: Board, seat: Size, given: Size, received: Size) {
   if game.gain(seat, given, received) is some(gain) {
     <span class="badge" class.success={gain > 0} class.danger={gain < 0}>
-      "{game.who(seat)} {signed(gain)}"
+      <bdi>{game.who(seat)}</bdi>" {signed(gain)}"
     </span>
   } else if foresee(trades_by(game.offers, seat), given, received) is some(verdict) {
     <VerdictBadge verdict={verdict} prefix="You: "/>
