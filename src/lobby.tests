@@ -33,3 +33,38 @@ test "names that differ only in what can't be seen are numbered" {
 test "a name can't turn the text after it backwards" {
   expect shown(["Sam", "\u{202e}maS"]) == ["Sam", "maS"]
 }
+
+table Piece      | typed: Str {
+  sam            | "Sam"
+  shouted        | "SAM"
+  you            | "You"
+  second         | " (2)"
+  third          | " (3)"
+  space          | " "
+  no_break_space | "\u{a0}"
+  zero_width     | "\u{200b}"
+  soft_hyphen    | "\u{ad}"
+  backwards      | "\u{202e}"
+}
+
+// A name is one of the first three pieces, and then up to two of any kind.
+type Stem = Int where 0 <= it <= 2
+type Extras = List<Piece> where it.size <= 2
+type Company = List<(Stem, Extras)> where it.size <= 8
+
+// How a name that's made of those pieces reads on the screen.
+fn as_read(name: Str) -> Text {
+  visible = name.replace("\u{200b}", "").replace("\u{ad}", "").replace("\u{a0}", " ")
+  visible.lower_ascii().words().list().join(" ")
+}
+
+test "whatever players call themselves, no two at a table read alike" (company: Company) {
+  typed = company.map(((stem, extras)) => {
+    Text("{Piece.all[stem].typed}{extras.map(piece => piece.typed).join("")}")
+  })
+
+  names = shown(typed.map(name => name[..]))
+  expect not names.any(name => name.contains("\u{202e}"))
+  expect Set.of(names.map(name => as_read(name)) + ["you"]).size == names.size + 1
+  for at, name in names { expect name.starts_with(typed[at].replace("\u{202e}", "")) }
+}
