@@ -37,7 +37,7 @@ The game:
 - The host picks a pace of two minutes or a day for each turn. Nothing happens by itself when that's up, but any other player may then skip the turn. The last call gets as long, and any player may then end it.
 - Removing a player changes the invitation, so that the old one doesn't let them back in.
 - The host can't leave a game, only call it off.
-- Players in one game who have the same name are numbered, as in "Sam (2)".
+- Players in one game whose names read alike are numbered, as in "Sam (2)", and so is anyone who is called "You". Case, spacing and invisible characters don't make names differ, and characters that reverse text are left out.
 - Any player of a finished game can start a rematch with the same collection, and hosts it. The others are offered a seat until it's dealt or called off, or its host removes someone.
 - A hunch is junk (1 to 7), decent (8 to 13) or treasure (14 to 20). It can be changed until the end, and doesn't count toward the score.
 - Every player sees every offer and its answer.

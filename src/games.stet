@@ -4,7 +4,6 @@ import ../share/board { Board, Player }
 import ../share/setup { hand_size }
 import ../share/standings { headline }
 import ./access
-import ./account
 import ./lobby { Lobby, lobby_for, player_name }
 import ./state { State }
 
@@ -55,7 +54,7 @@ fn board_for(db: State, user: User, id: Str) -> Board {
     offers: market.offers,
     skipped_turns: market.skipped_turns,
     hunches: List.filled_by(market.holders.size, object => access.own_hunch(db, user, id, object)),
-    rematch_host: access.open_rematch(db, play).map(next => account.name_of(db, next.host_id)),
+    rematch_host: access.open_rematch(db, play).map(next => player_name(db, game, next.host_id)),
   }
 }
 

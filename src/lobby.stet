@@ -1,6 +1,6 @@
 // What the players see of a game before the deal.
-import unicode
 import server/backend { User }
+import ../share/names
 import ../share/setup { ObjectName, Pace }
 import ./access
 import ./account
@@ -34,12 +34,25 @@ pub fn lobby_for(db: State, user: User, id: Str, game: Game) -> Lobby {
   }
 }
 
-// Numbers those who share a name, in an order that the deal doesn't change.
+// Numbers those whose names read alike, in an order that the deal doesn't change.
 pub fn player_name(db: State, game: Game, player_id: Str) -> Text {
-  name = account.name_of(db, player_id)
-  namesakes_ahead = game.players.count(other => {
-    other < player_id and unicode.name_key(account.name_of(db, other)) == unicode.name_key(name)
-  })
+  ahead = game.players.filter(other => other < player_id).sorted()
+  name_after(ahead.map(other => account.name_of(db, other)), account.name_of(db, player_id))
+}
 
-  if namesakes_ahead == 0 { name } else { "{name} ({namesakes_ahead + 1})" }
+fn name_after(ahead: [Text], name: Str) -> Text {
+  var taken = Set.of([names.key("You")])  // That's what the page calls whoever is looking.
+  for other in ahead { _ = take_free_name(edit taken, other) }
+  take_free_name(edit taken, name)
+}
+
+fn take_free_name(edit taken: Set<Text>, typed: Str) -> Text {
+  name = names.without_overrides(typed)
+  var shown = copy name, number = 1
+  while not taken.add(names.key(shown)) {
+    number += 1
+    shown = "{name} ({number})"
+  }
+
+  shown
 }

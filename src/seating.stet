@@ -2,8 +2,8 @@
 import calls
 import server/backend { User }
 import ./access
-import ./account
 import ./invite_code
+import ./lobby { player_name }
 import ./state { Game, State }
 
 // `game_id` is only given to someone who has a seat. `refusal` says why they can't take one.
@@ -13,7 +13,7 @@ export query invitation(user: User, db: State, code: Text) -> Invitation {
   (id, game) = access.invited_game(db, code)
   Invitation {
     title: game.title,
-    host: account.name_of(db, game.host_id),
+    host: player_name(db, game, game.host_id),
     player_count: game.players.size,
     game_id: if access.is_player(user, game) { id } else { none },
     refusal: access.seat_refusal(db, id, game),
