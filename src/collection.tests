@@ -16,3 +16,11 @@ test "a name has up to 40 characters" {
   expect parse("{numbered(3)}\n{"é".repeat(40)}").size == 4
   expect parse("{numbered(3)}\n{"é".repeat(41)}") fails e and e.message.contains("is too long")
 }
+
+test "an object isn't listed twice with other spacing" {
+  expect parse("Top hat\nKite\nLamp\nTop  hat") fails e and e.message.contains("on the list twice")
+}
+
+test "a line with nothing to see on it is skipped" {
+  expect parse("{numbered(4)}\n{each("\u{200b}", "\u{200e}")}").size == 4
+}
