@@ -24,3 +24,24 @@ test "an object isn't listed twice with other spacing" {
 test "a line with nothing to see on it is skipped" {
   expect parse("{numbered(4)}\n{each("\u{200b}", "\u{200e}")}").size == 4
 }
+
+table Unseen     | typed: Str {
+  space          | " "
+  tab            | "\t"
+  no_break_space | "\u{a0}"
+  zero_width     | "\u{200b}"
+  soft_hyphen    | "\u{ad}"
+  direction_mark | "\u{200e}"
+  backwards      | "\u{202e}"
+  emoji_style    | "\u{fe0f}"
+}
+
+type Clutter = List<Unseen> where it.size <= 8
+
+test "what can't be seen never makes an object, or tells two apart" (clutter: Clutter) {
+  unseen = clutter.map(piece => piece.typed).join("")
+  expect parse("{unseen}\n{numbered(4)}\n{unseen}") == parse(numbered(4))
+  expect parse("{numbered(4)}\n{unseen}Thing {unseen}0{unseen}") fails e
+    and e.message.contains("on the list twice")
+  expect not parse("{numbered(3)}\n{unseen}Kite")[3].contains("\u{202e}")
+}
