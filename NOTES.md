@@ -30,14 +30,15 @@ The game:
 - The winner is whoever's two objects add up to the most, by their own values. A tie is shared.
 
 ## Other rules
-- A game has 2 to 8 players and 4 to 40 objects, no two with the same name. Values are whole numbers from 1 to 20.
+- A game has 2 to 8 players and 4 to 40 objects, no two with names that read alike. Values are whole numbers from 1 to 20.
 - A turn is one offer, of one object for one, or a pass. A swap that's already on offer can't be offered again.
 - Whoever made an offer can withdraw it, but doesn't get the turn back.
 - After the last turn comes the last call. The game ends once no offer is open.
 - The host picks a pace of two minutes or a day for each turn. Nothing happens by itself when that's up, but any other player may then skip the turn. The last call gets as long, and any player may then end it.
 - Removing a player changes the invitation, so that the old one doesn't let them back in.
 - The host can't leave a game, only call it off.
-- Players in one game whose names read alike are numbered, as in "Sam (2)", and so is anyone who is called "You". Case, spacing and invisible characters don't make names differ, and characters that reverse text are left out.
+- Players in one game whose names read alike are numbered, as in "Sam (2)", and so is anyone who is called "You".
+- Names of players or objects read alike if they differ only in case, spacing or invisible characters. Characters that reverse text are left out of both.
 - Any player of a finished game can start a rematch with the same collection, and hosts it. The others are offered a seat until it's dealt or called off, or its host removes someone.
 - A hunch is junk (1 to 7), decent (8 to 13) or treasure (14 to 20). It can be changed until the end, and doesn't count toward the score.
 - Every player sees every offer and its answer.

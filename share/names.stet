@@ -11,6 +11,8 @@ pub fn key(name: Str) -> Text {
   unicode.name_key(unicode.words(without(name, is_invisible)).join(" "))
 }
 
+pub fn shows_nothing(text: Str) -> Bool { without(text, is_invisible).is_blank() }
+
 // Unicode counts tags as invisible too, but they're what tells England's flag from Scotland's.
 fn is_invisible(char: Char) -> Bool {
   unicode.is_default_ignorable(char) and char is not '\u{e0020}'..='\u{e007f}'

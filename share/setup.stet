@@ -1,5 +1,6 @@
 // What a host chooses for a game, and the limits on it.
 import unicode
+import ./names
 
 pub const min_players = 2
 pub const max_players = 8
@@ -22,7 +23,10 @@ pub table Pace | patience: Duration | label: Str {
 pub data Setup { title: Title, objects: Text, pace: Pace = :live }
 
 pub fn typed_lines(typed: Str) -> List<Text> {
-  typed.lines().map(line => Text(unicode.trim(line))).filter(line => not line.is_empty())
+  names.without_overrides(typed)
+    .lines()
+    .map(line => Text(unicode.trim(line)))
+    .filter(line => not names.shows_nothing(line))
 }
 
 expect typed_lines(" Spoon \r\n\n\u{a0}\nOld kite") == ["Spoon", "Old kite"]

@@ -1,6 +1,6 @@
 // Reads the odds and ends that a host has typed.
 import calls { CallError }
-import unicode
+import ../share/names
 import ../share/setup { ObjectName, max_objects, min_objects, typed_lines }
 
 pub fn parse(typed: Str) -> List<ObjectName> {
@@ -9,15 +9,15 @@ pub fn parse(typed: Str) -> List<ObjectName> {
     fail refusal("List from {min_objects} to {max_objects} objects, one on each line.")
   }
 
-  var names = List<ObjectName>(), keys = Set<Text>()
+  var objects = List<ObjectName>(), keys = Set<Text>()
   for line in lines {
     name = ObjectName.of(line)
       else fail refusal("“{line.first_bytes(20)}…” is too long. Keep each object to 40 characters.")
-    if not keys.add(unicode.name_key(name)) { fail refusal("“{name}” is on the list twice.") }
-    names.push(name)
+    if not keys.add(names.key(name)) { fail refusal("“{name}” is on the list twice.") }
+    objects.push(name)
   }
 
-  names
+  objects
 }
 
 fn refusal(message: Str) -> CallError { calls.invalid(message, field: "objects") }
