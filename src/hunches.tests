@@ -26,6 +26,17 @@ test "hunches outlast a reload, and are marked at the end" with scenarios, test_
   })
 }
 
+test "the arrow keys reach any hunch while the network is slow" with scenarios, test_tabs {
+  play(() => {
+    party = party_of_three()
+    (tab, objects) = (party.tab(0), party.board().objects)
+    tab.set_network(:late_request(300ms))
+    for _ in 0..3 { tab.press_in("Your hunch about {objects[0]}", "arrowdown") }
+    wait(5s)
+    expect party.board().hunches[0] == :treasure
+  })
+}
+
 test "a hunch has to be about an object in the game, and come before the end" with scenarios {
   play(() => {
     party = party_of_three()
