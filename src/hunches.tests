@@ -37,6 +37,34 @@ test "the arrow keys reach any hunch while the network is slow" with scenarios, 
   })
 }
 
+test "each picker shows its latest pick at once, and saves it, whatever the network does"
+    with scenarios, test_tabs {
+  play(() => {
+    party = party_of_three()
+    (tab, objects) = (party.tab(0), party.board().objects)
+    pickers = objects.map(name => Text("Your hunch about {name}"))
+    tab.set_network(
+      each(:late_request(2s), :lost_request(1), :lost_reply(1), :repeat(5s), :offline)
+    )
+    var picked = List.filled(6, Hunch.unsure)
+    for (object, hunch) in [
+      (0, Hunch.junk),
+      (1, Hunch.decent),
+      (0, Hunch.treasure),
+      (1, Hunch.unsure),
+    ] {
+      tab.type(pickers[object], hunch.name)
+      picked[object] = hunch
+      expect pickers.map(picker => tab.value(picker)) == picked.map(it => Text(it.name))
+    }
+
+    tab.set_network(:ok)
+    wait(30s)
+    expect party.board().hunches == picked
+    expect pickers.map(picker => tab.value(picker)) == picked.map(it => Text(it.name))
+  })
+}
+
 test "a hunch has to be about an object in the game, and come before the end" with scenarios {
   play(() => {
     party = party_of_three()
