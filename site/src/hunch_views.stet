@@ -4,11 +4,16 @@ import ../../share/terms { Hunch, right_hunch }
 import ../../src/hunches
 
 pub view HunchPicker(game: Board, object: Size) {
+  // A pick shows before it's saved, so that the next arrow key goes on from it.
+  live unsaved = Server.hunches.note.pending.last_where(
+    call => call.args.id == game.id and call.args.object == object
+  )
+
   <select
     class="hunch"
     class.held={game.holders[object] == game.my_seat}
     aria-label="Your hunch about {game.objects[object]}"
-    value={game.hunches[object]}
+    value={@unsaved?.args.hunch else game.hunches[object]}
     on.change={Server.hunches.note(game.id, object, value)}
   >
     for hunch in Hunch.all { <option value={hunch.name}>{hunch.label}</option> }

@@ -61,4 +61,6 @@ pub view Picture(name: Str) {
 
 // An object's picture and name, for use in a line of text. The bdi keeps a name that runs right to
 // left from reordering what's around it.
-pub view Named(name: Str) { <span class="named"><Picture name={name}/><bdi>{name}</bdi></span> }
+pub view Named(name: Str) {
+  <span class="named"><Picture name={name}/><bdi>{name}</bdi></span>
+}
