@@ -1,6 +1,9 @@
+import calls { Seen }
 import tasks
 import test_tabs { css }
 import server/scenarios { wait }
+import ./dealing
+import ./games
 import ./hosting { lobby_of }
 import ./main { play }
 import ./party { party_of_three }
@@ -36,5 +39,21 @@ test "someone who is removed from a rematch can't get back in through the old ga
     (id, _) = (host.send(asking), party.clients[1].send(asking))
     host.send(Server.hosting.remove_player(id, lobby_of(host, id).guests[1].id))
     expect party.clients[1].send(asking) != id
+  })
+}
+
+test "someone who is too late for a rematch is told so" with scenarios, test_tabs {
+  play(() => {
+    party = party_of_three()
+    party.pass_to_the_end()
+    (host, asking) = (copy party.clients[0], Server.rematch.play_again(party.id))
+    (id, _) = (host.send(asking), party.clients[1].send(asking))
+    tab = party.tab(2)
+    tab.set_network(:late_request(2s))
+    tab.click("Join {party.names()[0]}'s rematch")
+    host.send(Server.dealing.deal(Seen.of(lobby_of(host, id))))
+    wait(10s)
+    expect party.clients[2].send(Server.games.mine()).size == 1
+    expect tab.has_text(css("body"), "This game has already started.")
   })
 }
