@@ -57,3 +57,32 @@ test "someone who is too late for a rematch is told so" with scenarios, test_tab
     expect tab.has_text(css("body"), "This game has already started.")
   })
 }
+
+type Meanwhile = nothing | dealt | called_off | guest_removed | replaced
+
+test "a rematch's button leads to that rematch or to none, whatever has happened since"
+    with scenarios, test_tabs {
+  play(() => {
+    party = party_of_three()
+    party.pass_to_the_end()
+    (host, guest, asking) =
+      (copy party.clients[0], copy party.clients[1], Server.rematch.play_again(party.id))
+    (id, _) = (host.send(asking), guest.send(asking))
+    (tab, table) = (party.tab(2), lobby_of(host, id))
+    tab.set_network(:late_request(2s))
+    tab.click("Join {party.names()[0]}'s rematch")
+
+    meanwhile = Meanwhile.all[each(0..5)]
+    match meanwhile {
+      :nothing => {}
+      :dealt => host.send(Server.dealing.deal(Seen.of(table)))
+      :guest_removed => host.send(Server.hosting.remove_player(id, table.guests[1].id))
+      :called_off | :replaced => host.send(Server.hosting.call_off(id))
+    }
+
+    if meanwhile is :replaced { _ = guest.send(asking) }
+    wait(10s)
+    expected: List<Text> = if meanwhile is :nothing { [id, party.id] } else { [party.id] }
+    expect party.clients[2].send(Server.games.mine()).map(game => game.id) == expected
+  })
+}
