@@ -5,6 +5,9 @@ import ./terms { Hunch, Offer, Phase, Value, rounds }
 // `values` has one for each object, and is none while they're hidden from the viewer.
 pub data Player { name: Text, values: List<Value>? }
 
+// `host` is their seat in the game that has finished, and `code` is the new game's invitation.
+pub data OpenRematch { host: Size, code: Text }
+
 pub data Board {
   id: Text,
   title: Text,
@@ -18,7 +21,7 @@ pub data Board {
   offers: List<Offer>,
   skipped_turns: List<Size>,
   hunches: List<Hunch>,  // the viewer's, for each object
-  rematch_host: Text? = none,
+  rematch: OpenRematch? = none,
 }
 
 pub fn Board.seats(self) -> List<Size> { List.filled_by(@players.size, seat => seat) }

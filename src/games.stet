@@ -1,11 +1,11 @@
 // What a player is shown of their games.
 import server/backend { User }
-import ../share/board { Board, Player }
+import ../share/board { Board, OpenRematch, Player }
 import ../share/setup { hand_size }
 import ../share/standings { headline }
 import ./access
 import ./lobby { Lobby, lobby_for, player_name }
-import ./state { State }
+import ./state { Game, Play, State }
 
 pub type ShownGame = gathering(Lobby) | dealt(Board)
 
@@ -54,8 +54,13 @@ fn board_for(db: State, user: User, id: Str) -> Board {
     offers: market.offers,
     skipped_turns: market.skipped_turns,
     hunches: List.filled_by(market.holders.size, object => access.own_hunch(db, user, id, object)),
-    rematch_host: access.open_rematch(db, play).map(next => player_name(db, game, next.host_id)),
+    rematch: rematch_of(db, game, play),
   }
+}
+
+fn rematch_of(db: State, game: Game, play: Play) -> OpenRematch? {
+  next = try access.open_rematch(db, play)
+  OpenRematch { host: try game.players.find(next.host_id), code: next.code }
 }
 
 // Games are listed in this order.

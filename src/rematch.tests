@@ -19,6 +19,10 @@ test "one player starts a rematch, and the others are offered a seat" with scena
     wait(2s)
     first.click("Join {names[1]}'s rematch")
     expect first.texts(css(".guest")) == [names[1], names[0]] and first.count(css(".heap li")) == 6
+
+    second.back()
+    second.click("Go to your rematch")
+    expect second.address() == first.address()
   })
 }
 

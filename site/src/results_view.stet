@@ -4,6 +4,7 @@ import router
 import ../../share/board { Board, dealt_hand }
 import ../../share/standings { Standing, headline, standings_in }
 import ../../src/rematch
+import ../../src/seating
 import ./clues { journey, trades_by }
 import ./history { History }
 import ./hunch_views { HunchTally }
@@ -21,15 +22,7 @@ pub view ResultsView(game: Board) {
         <p>"{game.title} is over. Here's what you wanted all along."</p>
         <HunchTally game={game}/>
       </hgroup>
-      <button
-        class="primary"
-        on.click={
-          id = await Server.rematch.play_again(game.id)
-          router.push("/games/{id}")
-        }
-      >
-        if game.rematch_host is some(host) { "Join {host}'s rematch" } else { "Play again" }
-      </button>
+      <RematchButton game={game}/>
     </div>
     <div class="board-columns">
       <div>
@@ -41,6 +34,27 @@ pub view ResultsView(game: Board) {
       <div><History game={game}/></div>
     </div>
   </main>
+}
+
+// Joining goes by the invitation that was shown, so it can't lead to any other table.
+view RematchButton(game: Board) {
+  fn go() {
+    id = if game.rematch is some(offered) {
+      await Server.seating.sit_down(offered.code)
+    } else {
+      await Server.rematch.play_again(game.id)
+    }
+
+    router.push("/games/{id}")
+  }
+
+  <button class="primary" on.click={await go()}>
+    match game.rematch?.host {
+      none => "Play again"
+      some(seat) if seat == game.my_seat => "Go to your rematch"
+      some(seat) => "Join {game.who(seat)}'s rematch"
+    }
+  </button>
 }
 
 view StandingRow(game: Board, standing: Standing) {
