@@ -20,3 +20,13 @@ test "a verdict's arrow runs from what was given to what was received, in any sc
     expect given.x + given.width < received.x
   })
 }
+
+test "a long name doesn't push its gain out of the ledger" with test_tabs {
+  play(() => {
+    party = dealt_to(
+      ["Maria", "Julia"].map(name => joined(name, "del Carmen Fernandez-Lopez de la Torre"))
+    )
+    party.swap(0, 2)
+    expect not party.tab(0).overflows_horizontally(css(".ledger"))
+  })
+}
