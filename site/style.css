@@ -29,6 +29,11 @@
 }
 .brand { font-family: var(--font-heading); font-size: 1.2rem }
 main { overflow-wrap: anywhere }
+
+/* These don't wrap by themselves, and may have a player's name in them. */
+.badge, .fanfare button { height: auto; max-width: 100%; white-space: normal }
+.own-name { max-width: 16rem; overflow: hidden; text-overflow: ellipsis }
+
 h1 { font-size: 2rem }
 h2 { font-family: var(--font-heading); font-size: 1.35rem }
 form.card { max-width: none }

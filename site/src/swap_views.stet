@@ -22,7 +22,7 @@ pub view Gains(game: Board, swap: Swap) {
 view Gain(game: Board, seat: Size, given: Size, received: Size) {
   if game.gain(seat, given, received) is some(gain) {
     <span class="badge" class.success={gain > 0} class.danger={gain < 0}>
-      <bdi>{game.who(seat)}</bdi>" {signed(gain)}"
+      <span><bdi>{game.who(seat)}</bdi>" {signed(gain)}"</span>
     </span>
   } else if foresee(trades_by(game.offers, seat), given, received) is some(verdict) {
     <VerdictBadge verdict={verdict} prefix="You: "/>
