@@ -46,6 +46,15 @@ test "someone who is removed can't come back with the same code" with scenarios,
   })
 }
 
+test "a code that's only dots is refused like any other wrong one" with scenarios, test_tabs {
+  play(() => {
+    tab = joined("ann").open_tab("/")
+    tab.type("Invitation code", "..")
+    tab.click("Join a game")
+    expect tab.is_visible("No game has that code. Ask your host for the latest one.")
+  })
+}
+
 test "nine friends race for seven seats, and exactly seven get one" with scenarios {
   play(() => {
     ann = joined("ann")
