@@ -55,6 +55,22 @@ test "a code that's only dots is refused like any other wrong one" with scenario
   })
 }
 
+type Keystroke = Int where 0 <= it <= 7
+type Keystrokes = List<Keystroke> where 1 <= it.size <= 3
+
+test "whatever is typed as a code, a wrong one is refused in words" (keys: Keystrokes)
+    with scenarios, test_tabs {
+  play(() => {
+    tab = joined("ann").open_tab("/")
+    tab.type(
+      "Invitation code",
+      keys.map(key => [".", "/", "\\", "?", "#", "%", "é", "A"][key]).join(""),
+    )
+    tab.click("Join a game")
+    expect tab.is_visible("No game has that code. Ask your host for the latest one.")
+  })
+}
+
 test "nine friends race for seven seats, and exactly seven get one" with scenarios {
   play(() => {
     ann = joined("ann")
