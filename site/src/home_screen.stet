@@ -1,6 +1,7 @@
 // The first screen, which lists the user's games.
 import router
 import ../../src/games { ListedGame }
+import ../../src/seating
 import ./how_to_play { HowToPlay }
 import ./layout { Shell }
 import ./pictures { Picture }
@@ -26,9 +27,13 @@ view HomeScreen() at "/" in Shell {
 }
 
 view CodeForm() {
-  fn look_up(code: Text) { router.push("/join/{code}") }
+  // Not all text can go in an address, so a wrong code is refused here.
+  fn look_up(code: Text) {
+    _ = await Server.seating.invitation(code)
+    router.push("/join/{code}")
+  }
 
-  <form class="row code-form" on.submit={look_up(form)}>
+  <form class="row code-form" on.submit={await look_up(form)}>
     <div>
       <input
         name="code"
