@@ -56,12 +56,27 @@ spec fn differ_only_in(secret: Secret, first: State, second: State) -> Bool {
   identical(with_secrets_of(second, secret, first), second)
 }
 
+// The secret's own table starts out different, so `differ_only_in` can't see what a call puts
+// there. Yet a player is shown their own hunches, so a call that set one by a rival's would give
+// that away.
+spec fn Worlds.write_hunches_alike(self, first: State, second: State) -> Bool {
+  second_before = with_secrets_of(@other, @secret, @db)
+  every key: (Text, Text, Int) {
+    (one, another) = (first.hunches.row(key), second.hunches.row(key))
+    one == another or (one == @db.hunches.row(key) and another == second_before.hunches.row(key))
+  }
+}
+
 inline fn Worlds.agree_on<T, E>(
   self,
   call: fn(edit State, edit Tx) -> T fails E,
 ) -> ProofOnly<Bool> {
   (first, second) = @run_both(call)
-  proof_only(reply_alike(first, second) and differ_only_in(@secret, first.db, second.db))
+  proof_only(
+    reply_alike(first, second)
+      and differ_only_in(@secret, first.db, second.db)
+      and @write_hunches_alike(first.db, second.db)
+  )
 }
 
 // ## Moves
@@ -78,6 +93,7 @@ pub fn accepting_tells_only_the_verdicts(
   (first, second) = worlds.run_both((db, tx) => trading.accept(user, edit db, edit tx, id, turn))
   proof_only(
     reply_alike(first, second)
+      and worlds.write_hunches_alike(first.db, second.db)
       and (differ_only_in(worlds.secret, first.db, second.db)
         or verdicts(first.db, id, turn) != verdicts(second.db, id, turn))
   )
@@ -196,6 +212,7 @@ pub fn dealing_ignores_secrets(
   )
   proof_only(
     reply_alike(first, second)
+      and worlds.write_hunches_alike(first.db, second.db)
       and differ_only_in(worlds.secret, with_secrets_of(second.db, :values, first.db), second.db)
   )
 }
