@@ -4,6 +4,11 @@
 - **Does "a different value for each object" allow ties?** The verdict can be "equal", so it has to. We take it to mean that no two players have the same value for one object, while one player may value two objects alike. So a player can rule out their rivals' values for an object, which leaves at least 13 of the 20.
 - **When is an offer answered?** An offer can only lapse if several are open at once. So proposing ends a turn, and the offer can be answered at any later time.
 - **What if the host types more than two objects for each player?** The deal picks at random, and the rest sit the game out.
+- **Should it be harder to take a second seat?** A player with a second account at the table sees all of their own values. The host only sees names, so can't tell, and odd characters, such as another alphabet's, can imitate a friend's name. The host could be shown addresses, or approve each guest.
+- **Should a player be mailed on their turn?** They aren't, so at a day a turn, someone who doesn't look can be skipped without knowing.
+- **Should the clock stop while the server is down?** It doesn't, so after an outage the others may skip the turn, or end the last call, at once.
+- **Should there be a limit on games?** There's none, and a dealt game is never deleted. One account can add 10,000 in a few seconds, which take up to 90 MB of memory.
+- **Should a rematch's host be able to hold the others up?** While a rematch waits for its deal, the finished game can't start another, even if its host has gone or its table is full. The others can still host a game and type the collection again.
 
 ## Rules that always hold
 Who may see and do what:
@@ -38,7 +43,7 @@ The game:
 - Removing a player changes the invitation, so that the old one doesn't let them back in.
 - The host can't leave a game, only call it off.
 - Players in one game whose names read alike are numbered, as in "Sam (2)", and so is anyone who is called "You".
-- Names of players or objects read alike if they differ only in case, spacing or invisible characters. Characters that reverse text are left out of both.
+- Names of players or objects read alike if they differ only in case, spacing or invisible characters, apart from those that flags are made of. Characters that reverse text are left out of both.
 - Any player of a finished game can start a rematch with the same collection, and hosts it. The others are offered a seat until it's dealt or called off, or its host removes someone.
 - A hunch is junk (1 to 7), decent (8 to 13) or treasure (14 to 20). It can be changed until the end, and doesn't count toward the score.
 - Every player sees every offer and its answer.

@@ -5,14 +5,14 @@ A barter game for two to eight friends, in which you see what every object is wo
     stet run --watch    # serves it at http://127.0.0.1:8081, and prints the mail that it would send
     stet prove --thorough && stet test --thorough --scripts
 
-It's written in Stet. Those commands need Node 22.15 or later, and the scripts need Python 3. To try it alone, join twice, once in a private window.
+It's written in Stet. Those commands need Node 22.15 or later, the tests of layout need Chromium, and the scripts need Python 3. To try it alone, join twice, once in a private window.
 
 Start reading at src/market.stet, which has the rules of play. src/state.stet has what's saved, and src/access.stet says who may see it. The page starts in site/src/app.stet, and share/ has what both sides use.
 
 ## What's proved
 **Secrets** (src/secrecy.stet, src/call_secrecy.stet and src/games.stet)
-- A game is shown to its players and nobody else, with every offer, who holds what, and your rivals' true values.
-- What you're shown of it is the same whatever anyone else's hunches are, and until the end, whatever your own values are. Each entry in your list of games is made from that alone. The list's order is only tested.
+- A game is shown to its players and nobody else, with every offer, who holds what, and your rivals' true values. That the right names go with those, and that it says whose turn it is, is only tested.
+- What you're shown of it is the same whatever anyone else's hunches are, and until the end, whatever your own values are. Each entry in your list of games is made from that alone. Which games are listed, and in what order, is only tested.
 - Every other call about a game, such as a move, gets the same reply or refusal whatever anyone's values and hunches are. It saves the same things too, apart from the two verdicts on an accepted swap. A test fails when a route is added, as a reminder to prove that one too.
 - The verdict that's saved for each trader is the exact comparison of their own two values.
 
@@ -29,7 +29,7 @@ Start reading at src/market.stet, which has the rules of play. src/state.stet ha
 - The market allows exactly the moves that the rules do. That the mutations pass it each move as it was sent, and refuse no others, is only tested.
 - A score is what the player holds, added up by their own values. First place goes to exactly those whom nobody beats. The words that announce it are only tested.
 - Only the host edits, calls off or deals a game. The players, objects and values never change after the deal, and nor does a finished game's result.
-- Asking for a seat needs the game's current invitation. Nobody is seated by someone else or has two seats, only the host removes another player, and the host keeps their seat.
+- Asking for a seat needs the game's current invitation, which a finished game's players are given for its rematch. Nobody is seated by someone else or has two seats, only the host removes another player, and the host keeps their seat.
 - Nobody changes someone else's hunches, or their own after the end.
 
 The proofs take Stet's store, sign-in and random numbers on trust. They say nothing of how long a reply takes, or of a call that panics. Those about secrets leave out the routes for accounts, though the compiler checks that those never open a private row.
@@ -38,10 +38,11 @@ The proofs take Stet's store, sign-in and random numbers on trust. They say noth
 - Whole games of 2 to 8 players against a plain model, with wrong moves and waits that end a millisecond early (src/plain_game.tests), and the largest game on the built server.
 - That a fair request to host, join, deal or note a hunch is accepted. What an invitation shows, that removing a player changes it, and rematches.
 - That visitors are kept out, and who may look after accounts.
-- All that the page shows.
+- That no two players or objects in a game have names that read alike.
+- All that the page shows, including long names and those that run right to left.
 - Races, stale screens, lost replies, crashes and restarts.
 
-Nothing stops a rival from telling you your values, or someone from taking a second seat with a second account, so the host should look at who has joined before dealing. Nobody is mailed when it's their turn.
+Nothing stops a rival from telling you your values, or someone from taking a second seat with a second account, so the host should look at who has joined before dealing. Nobody is mailed when it's their turn, and a turn's time runs on while the server is down.
 
 ## The page's parts
 It uses Stet's look, data table, dialogs, toasts, avatars and icons. Tabs were left out, since a player needs the stalls, the prices and the offers in view together. The standings aren't a data table, since each is a player's chains of trades, in a fixed order.
@@ -50,6 +51,8 @@ It uses Stet's look, data table, dialogs, toasts, avatars and icons. Tabs were l
 Anyone can join, with a code that's mailed to their address, unless share/joining.stet says otherwise. The built server starts with no settings, but nobody can join until it has those for mail (below), or SMTP=log to print the codes. Staff can invite members and disable them. Admins give roles, and can demote or disable each other.
 
 ## Putting it online
+Nothing limits how many games an account hosts, and they're all kept in memory, so think twice before letting anyone join a public server.
+
 Stet's pages are experimental, and `stet doc KNOWN.pages` lists their known bugs.
 
 For a hosting service, run `stet release --verify --target x86_64-linux-gnu` and then `stet deploy docker`, which adds a Dockerfile and out/backup. Ship everything in out/, and give it these settings. `stet doc DEPLOY BACKUPS` has the rest.
