@@ -1,9 +1,9 @@
 import calls { Edit }
 import tasks
-import test_tabs { css, open_tab }
+import test_tabs { BrowserTab, css, open_tab }
 import server/scenarios { becomes_true }
 import ./account { join_by_form, joined }
-import ./hosting { attic, hosted }
+import ./hosting { attic, hosted, lobby_of }
 import ./main { play }
 
 test "a friend follows the link, makes an account and takes a seat" with scenarios, test_tabs {
@@ -44,6 +44,30 @@ test "someone who is removed can't come back with the same code" with scenarios,
     )
     expect bo.send(Server.seating.sit_down(game.code)) fails e and e.kind is :not_found
   })
+}
+
+test "a pasted link opens its invitation on this site, until the invitation changes"
+    with scenarios, test_tabs {
+  play(() => {
+    (ann, bo) = (joined("ann"), joined("bo"))
+    (game, tab) = (hosted(ann), bo.open_tab("/"))
+    link: Text = " https://games.example/join/{game.code}/ "
+    enter_code(tab, link)
+    expect tab.address() == "/join/{game.code}"
+    tab.click("Take a seat")
+    expect tab.texts(css(".guest")) == ["ann", "bo"]
+
+    ann.send(Server.hosting.remove_player(game.id, lobby_of(ann, game.id).guests[1].id))
+    tab.visit("/")
+    enter_code(tab, each(link, "https://games.example/join/"))
+    expect tab.address() == "/"
+    expect tab.is_visible("No game has that code. Ask your host for the latest one.")
+  })
+}
+
+fn enter_code(tab: BrowserTab, typed: Str) {
+  tab.type("Invitation code", typed)
+  tab.click("Join a game")
 }
 
 test "a code that's only dots is refused like any other wrong one" with scenarios, test_tabs {
