@@ -1,8 +1,10 @@
-import calls { Edit }
+import calls { Edit, Seen }
 import tasks
 import test_tabs { BrowserTab, css, open_tab }
+import url
 import server/scenarios { becomes_true }
 import ./account { join_by_form, joined }
+import ./dealing
 import ./hosting { attic, hosted, lobby_of }
 import ./main { play }
 
@@ -62,6 +64,51 @@ test "a pasted link opens its invitation on this site, until the invitation chan
     enter_code(tab, each(link, "https://games.example/join/"))
     expect tab.address() == "/"
     expect tab.is_visible("No game has that code. Ask your host for the latest one.")
+  })
+}
+
+type Choice = Int where 0 <= it <= 5
+type Invited = waiting | seated | too_late | removed
+
+const sites: List<Text> = [
+  "https://games.example",
+  "http://127.0.0.1:8081",
+  "HTTPS://Join.my-games.example",
+  "https://join",
+  "games.example",
+  "//elsewhere.example",
+]
+
+const spaces: List<Text> = ["", "", " ", "   ", "\t", "\u{a0}"]
+
+// A chat app may add the last two.
+const endings: List<Text> = ["", "", "/", "/", "?from=chat/group", "/#top"]
+
+test "the link that the host copies does just what its code does, however it's pasted" (
+  invited: Invited,
+  site: Choice,
+  ending: Choice,
+  before: Choice,
+  after: Choice,
+) with scenarios, test_tabs {
+  play(() => {
+    (ann, bo) = (joined("ann"), joined("bo"))
+    game = hosted(ann, [if invited is :seated | :removed { copy bo } else { joined("cy") }])
+    host_tab = ann.open_tab("/games/{game.id}")
+    host_tab.click("Copy the link")
+    link = host_tab.copied() else panic("nothing was copied")
+    path = url.parse(link)?.path else panic("that isn't a link")
+    match invited {
+      :waiting | :seated => {}
+      :too_late => ann.send(Server.dealing.deal(Seen.of(game)))
+      :removed => ann.send(Server.hosting.remove_player(game.id, game.guests[1].id))
+    }
+
+    (by_code, by_link) = (bo.open_tab("/"), bo.open_tab("/", browser: "phone"))
+    enter_code(by_code, game.code)
+    enter_code(by_link, "{spaces[before]}{sites[site]}{path}{endings[ending]}{spaces[after]}")
+    expect by_link.address() == if invited is :removed { "/" } else { "/join/{game.code}" }
+    expect by_link.screen() == by_code.screen()
   })
 }
 
