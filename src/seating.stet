@@ -7,11 +7,19 @@ import ./lobby { player_name }
 import ./state { Game, State }
 
 // `game_id` is only given to someone who has a seat. `refusal` says why they can't take one.
-pub data Invitation { title: Text, host: Text, player_count: Int, game_id: Text?, refusal: Text? }
+pub data Invitation {
+  code: Text,
+  title: Text,
+  host: Text,
+  player_count: Int,
+  game_id: Text?,
+  refusal: Text?,
+}
 
 export query invitation(user: User, db: State, code: Text) -> Invitation {
   (id, game) = access.invited_game(db, code)
   Invitation {
+    code: game.code,
     title: game.title,
     host: player_name(db, game, game.host_id),
     player_count: game.players.size,

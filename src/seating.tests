@@ -108,8 +108,12 @@ test "the link that the host copies does just what its code does, however it's p
     enter_code(by_code, game.code)
     enter_code(by_link, "{spaces[before]}{sites[site]}{path}{endings[ending]}{spaces[after]}")
     expect by_link.address() == if invited is :removed { "/" } else { "/join/{game.code}" }
-    expect by_link.screen() == by_code.screen()
+    expect outside_the_box(by_link) == outside_the_box(by_code)
   })
+}
+
+fn outside_the_box(tab: BrowserTab) -> List<Text> {
+  tab.screen().lines().filter(line => not line.starts_with("<Invitation code")).map(it => Text(it))
 }
 
 fn enter_code(tab: BrowserTab, typed: Str) {

@@ -27,10 +27,11 @@ view HomeScreen() at "/" in Shell {
 }
 
 view CodeForm() {
-  // Not all text can go in an address, so a wrong code is refused here.
+  // What's typed may be a link, or text that can't go in an address. So a wrong code is refused
+  // here, and the address is made from the game's own.
   fn look_up(code: Text) {
-    _ = await Server.seating.invitation(code)
-    router.push("/join/{code}")
+    invitation = await Server.seating.invitation(code)
+    router.push("/join/{invitation.code}")
   }
 
   <form class="row code-form" on.submit={await look_up(form)}>
