@@ -51,7 +51,7 @@ It uses Stet's look, data table, dialogs, toasts, avatars and icons. Tabs were l
 Anyone can join, with a code that's mailed to their address, unless share/joining.stet says otherwise. The built server starts with no settings, but nobody can join until it has those for mail (below), or SMTP=log to print the codes. Staff can invite members and disable them. Admins give roles, and can demote or disable each other.
 
 ## Putting it online
-Nothing limits how many games an account hosts, and they're all kept in memory, so think twice before letting anyone join a public server.
+An account can start 30 games in any 24 hours. Nothing limits how many accounts there are, and every game is kept in memory, so think twice before letting anyone join a public server.
 
 Stet's pages are experimental, and `stet doc KNOWN.pages` lists their known bugs.
 

@@ -4,6 +4,7 @@ import server/backend { After, Tx, User }
 import ../share/setup { Setup }
 import ./access
 import ./collection
+import ./game_limit
 import ./invite_code
 import ./seating
 import ./state { Game, State }
@@ -17,8 +18,7 @@ pub data NewGame { chosen: Setup, code: Text }
 
 pub NewGame is backend.Change {
   fn save(self, user: User, edit db: State, edit tx: Tx) -> Text {
-    id = tx.new_id()
-    db.games.insert(id, Game {
+    game_limit.start(edit db, edit tx, Game {
       title: @chosen.title,
       host_id: user.id,
       code: @code,
@@ -26,8 +26,6 @@ pub NewGame is backend.Change {
       objects: collection.parse(@chosen.objects),
       players: [user.id],
     })
-
-    id
   }
 }
 

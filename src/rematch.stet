@@ -3,6 +3,7 @@
 import calls
 import server/backend { After, Tx, User }
 import ./access
+import ./game_limit
 import ./invite_code
 import ./seating
 import ./state { Game, Play, State }
@@ -22,8 +23,8 @@ pub Rematch is backend.Change {
       return seating.sit_down(user, edit db, waiting.code)
     }
 
-    new_id = tx.new_id()
-    db.games.insert(new_id, Game { ..game, host_id: user.id, code: @code, players: [user.id] })
+    next = Game { ..game, host_id: user.id, code: @code, players: [user.id] }
+    new_id = game_limit.start(edit db, edit tx, next)
     db.plays.put(@id, Play { ..play, rematch_code: @code })
     new_id
   }

@@ -45,6 +45,9 @@ pub data Play { market: Market, turn_began: Moment, rematch_code: Text? = none }
 
 pub fn Play.is_overdue(self, pace: Pace, now: Moment) -> Bool { now >= @turn_began + pace.patience }
 
+// A game that an account started, which may since have been called off.
+pub data Start { game_id: Text, at: Moment }
+
 pub type State {
   // By user id. Show these to others, and not email addresses.
   pub names: store.Table<Text, UserName> = store.Table(),
@@ -54,6 +57,8 @@ pub type State {
   pub values: store.Table<(Text, Text), Private<List<Value>>> = store.Table(),
   // By game id, user id and object.
   pub hunches: store.Table<(Text, Text, Int), Private<Hunch>> = store.Table(),
+  // By user id. Those that no longer count toward the limit go when the user starts another.
+  pub starts: store.Table<Text, List<Start>> = store.Table(),
 }
 
 pub State is store.Tables
@@ -80,7 +85,7 @@ pub State is saved_state.Stored {
   // nothing is saved. `proved require` has `stet prove` show that no mutation breaks that one.
   fn rules(before: State, after: State, edit tx: saved_state.Tx) {
     // A new table won't compile until it's listed here. Give it a rule too.
-    State { names, games: _, plays: _, values: _, hunches } = after
+    State { names, games: _, plays: _, values: _, hunches, starts: _ } = after
 
     only_own_name = names.all_changes(before.names, (member_id, _, _) => member_id == tx.user_id)
     tx.guard_rule(
@@ -113,6 +118,18 @@ pub State is saved_state.Stored {
     kept_hosts =
       tx.keeps_rule("only the host sets a game up", only_hosts_set_up(before, after, tx.user_id))
     proved require kept_hosts
+
+    kept_limit = tx.keeps_rule(
+      "each new game is counted, and its host has no more than 30 that count",
+      new_games_are_counted(before, after, tx.now),
+    )
+    proved require kept_limit
+
+    kept_counts = tx.keeps_rule(
+      "a game counts for a full 24 hours",
+      starts_count_for_a_day(before, after, tx.now),
+    )
+    proved require kept_counts
 
     kept_deals = tx.keeps_rule(
       "the players, objects and values never change after the deal",

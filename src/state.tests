@@ -64,6 +64,16 @@ fn with_offer(wanted: Size = 2) -> Market {
   market_after(Market(2), (edit it) => offer_now(edit it, 0, wanted))
 }
 
+fn starts(ids: [Text], at: Moment = Moment.epoch()) -> List<Start> {
+  ids.map(game_id => Start { game_id, at })
+}
+
+// Gives Ann the game "new", and sets the games that count toward her limit.
+fn add_game(edit db: State, counted: List<Start>) {
+  db.games.put("new", anns_game("new", ["ann"]))
+  db.starts.put("ann", counted)
+}
+
 test "only staff can set someone else's name" {
   expect is_allowed("ann", current => current.names.put("ann", "Ann"))
   expect not is_allowed("bo", current => current.names.put("ann", "Ann"))
@@ -73,10 +83,35 @@ test "only staff can set someone else's name" {
 test "only the host sets a game up" {
   user = each("ann", "bo")
   renamed = Game { ..anns_game("gathering"), title: "Loft" }
-  expect is_allowed(user, db => db.games.put("new", anns_game("new", ["ann"]))) == (user == "ann")
+  expect is_allowed(user, db => add_game(edit db, starts(["new"]))) == (user == "ann")
   expect is_allowed(user, db => db.games.put("gathering", renamed)) == (user == "ann")
   expect is_allowed(user, db => db.games.remove("gathering")) == (user == "ann")
   expect is_allowed(user, db => db.plays.put("gathering", opening_play())) == (user == "ann")
+}
+
+test "each new game is counted, and its host has no more than 30 that count" {
+  expect not is_allowed("ann", db => db.games.put("new", anns_game("new", ["ann"])))
+  expect not is_allowed("ann", db => add_game(edit db, starts(["other"])))
+  expect not is_allowed("ann", db => add_game(edit db, starts(["new"], Moment.epoch() - 1ms)))
+
+  count = each(29, 30)
+  counted = starts(List.filled_by(count, number => "{number}")) + starts(["new"])
+  expect is_allowed("ann", db => add_game(edit db, counted)) == (count == 29)
+}
+
+test "a game counts for a full 24 hours" {
+  waited = each(24h - 1ms, 24h)
+  var before = sample_state(), tx = saved_state.fake_tx("ann", Moment.epoch() + waited)
+  before.starts.put("ann", starts(["gathering", "dealt"]))
+  var after = copy before
+  if each(true, false) {
+    after.starts.remove("ann")
+  } else {
+    after.starts.put("ann", starts(["dealt"]))
+  }
+
+  saved_state.run_rules(before, after, edit tx)
+  expect (tx.broken_rule is none) == (waited == 24h)
 }
 
 test "nobody is seated by someone else, or unseated except by the host" {

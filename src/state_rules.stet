@@ -33,6 +33,21 @@ inline fn has_sound_seats(game: Game) -> Bool {
   }
 }
 
+inline fn new_games_are_counted(before: State, after: State, time: Moment) -> Bool {
+  after.games.all_changes(before.games, (id, old_game, new_game) => {
+    (none, some(game)) = (old_game, new_game) else return true
+    starts = after.starts.get(game.host_id) else return false
+    starts.size <= 30 and starts.any(start => start.game_id == id and start.at == time)
+  })
+}
+
+inline fn starts_count_for_a_day(before: State, after: State, time: Moment) -> Bool {
+  after.starts.all_changes(before.starts, (_, old_starts, new_starts) => {
+    was = old_starts else return true
+    was.all(start => time >= start.at + 24h or (new_starts is some(kept) and kept.has(start)))
+  })
+}
+
 inline fn deals_are_final(before: State, after: State) -> Bool {
   after.games.all_changes(before.games, (id, was, _) => was is none or not before.plays.has(id))
     and after.values.all_changes(before.values, (key, _, _) => not before.plays.has(key.0))
