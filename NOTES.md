@@ -47,7 +47,7 @@ The game:
 - Players in one game whose names read alike are numbered, as in "Sam (2)", and so is anyone who is called "You".
 - Names of players or objects read alike if they differ only in case, spacing or invisible characters, apart from those that flags are made of. Characters that reverse text are left out of both.
 - Any player of a finished game can start a rematch with the same collection, and hosts it. The others are offered a seat until it's dealt or called off, or its host removes someone. Players who press "Play again" at the same moment end up at one table.
-- While a rematch is on offer, each player but its host can start another, even if they have a seat in it. From then on the finished game offers the newest, and the earlier one is an ordinary game, with its players and its invitation.
+- While a rematch is on offer, each player but its host can start another, even if they have a seat in it. From then on the finished game offers the newest, and the earlier one is an ordinary game, with its players and its invitation. It isn't offered again when the newest is dealt or called off.
 - A game counts toward its host's 30 for exactly 24 hours from when they started it, even if it's a rematch or is called off. Games from before the limit don't count. One more is refused, nothing is saved, and what was typed stays in the form. Taking a seat, editing, dealing and playing are never limited.
 - A hunch is junk (1 to 7), decent (8 to 13) or treasure (14 to 20). It can be changed until the end, and doesn't count toward the score.
 - Every player sees every offer and its answer.

@@ -82,4 +82,5 @@ fn set_up_games(name: Str, host: TestClient, friend: TestClient, leaver: TestCli
   finished = dealt_to([copy host, copy friend])
   finished.pass_to_the_end()
   _ = host.send(Server.rematch.play_again(finished.id))
+  _ = friend.send(Server.rematch.start_another(finished.id))
 }

@@ -8,7 +8,7 @@ const proved_routes = """
   games/show games/mine
   hosting/create hosting/current_setup hosting/update hosting/call_off hosting/remove_player
   hunches/note
-  rematch/play_again
+  rematch/play_again rematch/start_another
   seating/invitation seating/sit_down seating/leave
   trading/propose trading/pass trading/accept trading/refuse trading/withdraw trading/is_overdue
   trading/move_on

@@ -76,6 +76,7 @@ test "a player who is at the limit can't start a rematch, but can join one"
     expect finished.board().rematch is none
 
     id = ann.send(Server.rematch.play_again(finished.id))
+    expect bo.send(Server.rematch.start_another(finished.id)) fails e and e.message == refusal
     if each(true, false) {
       expect becomes_true(2s, () => tab.is_visible("Join Ann's rematch"))
       tab.click("Join Ann's rematch")

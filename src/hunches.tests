@@ -99,6 +99,7 @@ test "neither a rival nor an admin can tell that a player has a hunch" with scen
       _ = outsider.send(Server.hosting.create(attic))
       _ = outsider.post_call(Server.rematch.play_again(party.id))
       _ = outsider.send(Server.rematch.play_again(finished.id))
+      _ = outsider.send(Server.rematch.start_another(finished.id))
     }
   })
 }

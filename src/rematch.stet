@@ -1,5 +1,5 @@
-// Playing again with the same collection. The new game's invitation is left on the old one, so
-// nobody has to pass a link round.
+// Playing again with the same collection. The newest rematch's invitation is left on the old game,
+// so nobody has to pass a link round.
 import calls
 import server/backend { After, Tx, User }
 import ./access
@@ -13,13 +13,30 @@ export mutation play_again(_user: User, id: Text) -> After<Rematch, Text> {
   After(Rematch { id, code: invite_code.draw() })
 }
 
-pub data Rematch { id: Text, code: Text }
+// The same, but the user hosts it even if someone else's rematch is waiting.
+export mutation start_another(_user: User, id: Text) -> After<Rematch, Text> {
+  After(Rematch { id, code: invite_code.draw(), wants_own_table: true })
+}
+
+pub data Rematch { id: Text, code: Text, wants_own_table: Bool = false }
 
 pub Rematch is backend.Change {
   fn save(self, user: User, edit db: State, edit tx: Tx) -> Text {
+    // Every other game keeps its players and its invitation, and no game's play changes.
+    claim if succeeds {
+      every id: Text {
+        (id == result or db.games.row(id) == (old db).games.row(id))
+          and db.plays.row(id)?.market == (old db).plays.row(id)?.market
+      }
+    }
+
+    // Someone who asks for a table of their own is its host.
+    claim if succeeds and @wants_own_table { db.games.row(result)?.host_id == user.id }
+
     access.Sitting { game, play, .. } = access.sitting(db, user, @id)
     if play.market.phase() is not :over { fail calls.invalid("Finish this game first.") }
-    if access.open_rematch(db, play) is some(waiting) {
+    if access.open_rematch(db, play) is some(waiting)
+        and (not @wants_own_table or access.is_host(user, waiting)) {
       return seating.sit_down(user, edit db, waiting.code)
     }
 

@@ -22,7 +22,7 @@ pub view ResultsView(game: Board) {
         <p>"{game.title} is over. Here's what you wanted all along."</p>
         <HunchTally game={game}/>
       </hgroup>
-      <RematchButton game={game}/>
+      <RematchButtons game={game}/>
     </div>
     <div class="board-columns">
       <div>
@@ -37,7 +37,7 @@ pub view ResultsView(game: Board) {
 }
 
 // Joining goes by the invitation that was shown, so it can't lead to any other table.
-view RematchButton(game: Board) {
+view RematchButtons(game: Board) {
   fn go() {
     id = if game.rematch is some(offered) {
       await Server.seating.sit_down(offered.code)
@@ -48,13 +48,23 @@ view RematchButton(game: Board) {
     router.push("/games/{id}")
   }
 
-  <button class="primary" on.click={await go()}>
-    match game.rematch?.host {
-      none => "Play again"
-      some(seat) if seat == game.my_seat => "Go to your rematch"
-      some(seat) => "Join {game.who(seat)}'s rematch"
+  fn start_another() {
+    id = await Server.rematch.start_another(game.id)
+    router.push("/games/{id}")
+  }
+
+  <div class="row">
+    <button class="primary" on.click={await go()}>
+      match game.rematch?.host {
+        none => "Play again"
+        some(seat) if seat == game.my_seat => "Go to your rematch"
+        some(seat) => "Join {game.who(seat)}'s rematch"
+      }
+    </button>
+    if game.rematch is some(offered) and offered.host != game.my_seat {
+      <button on.click={await start_another()}>"Start another rematch"</button>
     }
-  </button>
+  </div>
 }
 
 view StandingRow(game: Board, standing: Standing) {
