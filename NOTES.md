@@ -56,4 +56,5 @@ Mail about a game:
 - At a day a turn, a player gets one mail when their turn begins, whether by the deal, an offer, a pass or a skip. It names the game, says that they have a day, and links to the board.
 - When the last call begins, each player with an open offer to answer gets one such mail, however many offers wait.
 - Nothing else sends one, such as a move that's refused or repeated. At two minutes a turn, nobody is mailed.
-- A move goes through even if mail is down or isn't set up.
+- A move goes through even if mail is down or isn't set up. Its mail is tried again until the player's day is up, and is then dropped. It may come after they've moved, so it gives the deadline, in UTC.
+- A player whose account has been disabled isn't mailed.

@@ -1,6 +1,6 @@
 # From Spoon to Bicycle
 
-A barter game for two to eight friends, in which you see what every object is worth to your rivals, but not to you. The host types a collection and shares a link, and everyone is dealt two objects. You take turns offering swaps, and after each you hear only better, worse or equal. After six rounds your values are revealed, and the best pair wins. Along the way you get a ledger of every offer, reminders of what your verdicts already settle, and private hunches that are marked at the end. NOTES.md has the rules in full.
+A barter game for two to eight friends, in which you see what every object is worth to your rivals, but not to you. The host types a collection and shares a link, and everyone is dealt two objects. You take turns offering swaps, and after each you hear only better, worse or equal. After six rounds your values are revealed, and the best pair wins. Along the way you get a ledger of every offer, reminders of what your verdicts already settle, and private hunches that are marked at the end. At a day a turn, you're mailed when it's yours. NOTES.md has the rules in full.
 
     stet run --watch    # serves it at http://127.0.0.1:8081, and prints the mail that it would send
     stet prove --thorough && stet test --thorough --scripts
@@ -42,7 +42,7 @@ The proofs take Stet's store, sign-in and random numbers on trust. They say noth
 - All that the page shows, including long names and those that run right to left.
 - Races, stale screens, lost replies, crashes and restarts.
 
-Nothing stops a rival from telling you your values, or someone from taking a second seat with a second account, so the host should look at who has joined before dealing. Nobody is mailed when it's their turn, and a turn's time runs on while the server is down.
+Nothing stops a rival from telling you your values, or someone from taking a second seat with a second account, so the host should look at who has joined before dealing. A turn's time runs on while the server is down.
 
 ## The page's parts
 It uses Stet's look, data table, dialogs, toasts, avatars and icons. Tabs were left out, since a player needs the stalls, the prices and the offers in view together. The standings aren't a data table, since each is a player's chains of trades, in a fixed order.
@@ -60,4 +60,4 @@ For a hosting service, run `stet release --verify --target x86_64-linux-gnu` and
 - STET_BEHIND_PROXY=https says that a proxy in front of it handles TLS. With no proxy, as on a local network, set it to `none`. Passwords and cookies then travel unencrypted.
 - DATA is the folder that it saves in, which has to be on a disk that lasts. After the first start, set DATA_THERE=1, so that it won't start empty if that disk is missing. Back it up with `out/backup --from FOLDER --to NEW_FOLDER`, and never with cp.
 - ADMIN_EMAIL and ADMIN_PASSWORD add an admin. Use an address that's yours, since its mail can reset the password. If no admin can sign in, a new address adds another.
-- SMTP is the mail relay's HOST:PORT, and SMTP_LOGIN is user:password@HOST if it needs a login. MAIL_FROM is the sender's address, and SITE_URL is where a mail's links lead.
+- SMTP is the mail relay's HOST:PORT, and SMTP_LOGIN is user:password@HOST if it needs a login. MAIL_FROM is the sender's address, and SITE_URL is where a mail's links lead. While mail is down or isn't set up, games go on, and each turn's mail is kept and tried again for its day. If the server stops just as the relay takes a mail, that one may be sent twice.

@@ -10,6 +10,7 @@ import ./lobby { Lobby, lobby_for }
 import ./market { Market }
 import ./shuffle { Shuffle, arrange }
 import ./state { Play, State }
+import ./turn_mail
 
 // `seen` keeps the host from dealing to a table that has changed since they looked.
 export mutation deal(_user: User, seen: Seen<Lobby>) -> After<Deal, ()> {
@@ -88,6 +89,7 @@ pub Deal is backend.Change {
     game.objects = arrange(game.objects, @drawn.object_order)
     opening = Market(game.players.size)
     hand_out_values(edit db.values, id, game.players, @drawn)
+    turn_mail.queue(edit tx, id, game, opening)
     db.games.put(id, game)
     db.plays.insert(id, Play { market: opening, turn_began: tx.now })
   }

@@ -13,6 +13,7 @@ import ./reset
 import ./seating
 import ./state { database }
 import ./trading
+import ./turn_mail
 
 // To keep one user from filling the server, add `calls_per_tenant` (`stet doc OVERLOAD`).
 pub fn config() -> http.Config {
@@ -36,6 +37,7 @@ pub fn add(edit router: backend.Router) {
   backend.add_sign_out(edit router, database)
   router.background(() => account_mail.send_codes(database))
   router.background(() => account_mail.send_links(database))
+  router.background(() => turn_mail.send_queued())
 }
 
 // Says who sent each request.
