@@ -2,6 +2,7 @@
 // Most moves are wrong in some way, and each has to be refused exactly when the model refuses it.
 import random { Rng }
 import server/backend { fake_user }
+import server/jobs { Queue }
 import server/saved_state
 import ../share/setup { Pace }
 import ../share/terms { Offer, Outcome, Status, Swap, Value, Verdict }
@@ -9,6 +10,7 @@ import ./dealing { dealt_state, game_in, values_in }
 import ./games
 import ./state { State }
 import ./trading
+import ./turn_mail { Notices }
 
 type Kind = propose | pass | accept | refuse | withdraw | move_on
 
@@ -20,11 +22,13 @@ data Move { kind: Kind, turn: Int, swap: Swap }
 data Model {
   values: List<List<Value>>,
   patience: Duration,
+  is_by_mail: Bool,
   holders: List<Size>,
   turn: Size = 0,
   turn_began: Moment = Moment.epoch(),
   offers: List<Offer> = [],
   skipped_turns: List<Size> = [],
+  just_mailed: Set<Size> = Set(),
 }
 
 fn Model.mover(self) -> Size? {
@@ -37,6 +41,7 @@ fn Model.is_over(self) -> Bool {
 
 // Returns whether the move is allowed.
 fn Model.apply(edit self, move: Move, now: Moment) -> Bool {
+  @just_mailed = Set()
   is_stranger = move.swap.proposer >= @values.size
   if is_stranger { return false }
   if move.kind is :accept | :refuse | :withdraw { return @close_offer(move) }
@@ -60,7 +65,14 @@ fn Model.apply(edit self, move: Move, now: Moment) -> Bool {
 
   @turn += 1
   @turn_began = now
+  if @is_by_mail { @just_mailed = @awaited() }
   true
+}
+
+// Whoever's turn it is, or at the last call, everyone who has an offer to answer.
+fn Model.awaited(self) -> Set<Size> {
+  if @mover() is some(seat) { return Set.of([seat]) }
+  Set.of(@offers.filter(offer => offer.status == :open).map(offer => offer.swap.responder))
 }
 
 fn Model.can_offer(self, swap: Swap) -> Bool {
@@ -109,8 +121,9 @@ fn compare(got: Int, gave: Int) -> Verdict {
 
 // ## The real game
 
-// Returns whether the move was accepted. The server's rules have to pass it too.
-fn send(edit db: State, move: Move, now: Moment) -> Bool {
+// Returns how many mails the move queued for each seat, or none if it was refused. The server's
+// rules have to pass it too.
+fn send(edit db: State, move: Move, now: Moment) -> List<Int>? {
   Move { kind, turn, swap: Swap { proposer, given, responder, wanted } } = move
   (user, before) = (fake_user(game_in(db).players.get(proposer) else "stranger"), copy db)
   var tx = saved_state.fake_tx(user.id, now)
@@ -122,12 +135,12 @@ fn send(edit db: State, move: Move, now: Moment) -> Bool {
     :withdraw => trading.withdraw(user, edit db, edit tx, "game", turn)
     :move_on => trading.move_on(user, edit db, edit tx, "game", turn)
   } catch _ {
-    return false
+    return none
   }
 
   saved_state.run_rules(before, db, edit tx)
   expect tx.broken_rule is none
-  true
+  game_in(db).players.map(player_id => Notices {}.count_for(tx, player_id))
 }
 
 fn expect_same_board(db: State, model: Model, viewer: Size) {
@@ -173,6 +186,7 @@ test "a whole game agrees with the plain model" (seats: Seats, pace: Pace, seed:
   var model = Model {
     values: values_in(db),
     patience: if pace is :live { 2m } else { 24h },
+    is_by_mail: pace is :relaxed,
     holders: List.filled_by(2 * seats, object => object / 2),
   }
 
@@ -185,8 +199,12 @@ test "a whole game agrees with the plain model" (seats: Seats, pace: Pace, seed:
     }
 
     move = some_move(edit dice, model)
-    (was_accepted, is_allowed) = (send(edit db, move, now), model.apply(move, now))
-    expect was_accepted == is_allowed
+    (mails, is_allowed) = (send(edit db, move, now), model.apply(move, now))
+    expect (mails is not none) == is_allowed
+    for seat, count in mails else [] {
+      expect count == if model.just_mailed.has(seat) { 1 } else { 0 }
+    }
+
     expect_same_board(db, model, dice.below(seats))
     if model.is_over() { moves_after_the_end += 1 }
   }
