@@ -50,10 +50,11 @@ pub fn seat_refusal(db: State, id: Str, game: Game) -> Text? {
   none
 }
 
-// A finished game's players are invited to its rematch, until that's dealt or its code changes.
-pub fn open_rematch(db: State, finished: Play) -> Game? {
+// A finished game's players are invited to its newest rematch, until that's dealt or its code
+// changes. Returns its id too.
+pub fn open_rematch(db: State, finished: Play) -> (Text, Game)? {
   (id, game) = try db.games.find(it => it.code, try finished.rematch_code)
-  if db.plays.has(id) { none } else { game }
+  if db.plays.has(id) { none } else { (id, game) }
 }
 
 // A game that has been dealt, and the user's place in it.

@@ -29,7 +29,8 @@ fn with_secrets_of(other: State, secret: Secret, db: State) -> State {
   mixed
 }
 
-// All that a call leaves behind. Its Tx has any mail or job that it started.
+// All that a call leaves behind. Its mail is in `db.outbox`, and its Tx has any job that it
+// started.
 data Run<T, E> { reply: Answer<T, E>, db: State, tx: Tx }
 
 inline fn run<T, E>(
@@ -81,7 +82,8 @@ inline fn Worlds.agree_on<T, E>(
 
 // ## Moves
 
-// Only the two verdicts that are saved on the offer depend on a secret. The reply never does.
+// Only the two verdicts that are saved on the offer depend on a secret. The reply and the mail
+// never do.
 pub fn accepting_tells_only_the_verdicts(
   worlds: Worlds,
   user: User,
@@ -94,6 +96,7 @@ pub fn accepting_tells_only_the_verdicts(
   proof_only(
     reply_alike(first, second)
       and worlds.write_hunches_alike(first.db, second.db)
+      and identical(first.db.outbox, second.db.outbox)
       and (differ_only_in(worlds.secret, first.db, second.db)
         or verdicts(first.db, id, turn) != verdicts(second.db, id, turn))
   )
@@ -148,12 +151,14 @@ pub fn noting_ignores_secrets(
 
 // ## Before and after a game
 
-pub type HostingCall =
-  | create(NewGame)
-  | current_setup
-  | update(Edit<Setup>)
-  | call_off
-  | remove_player(Removal)
+pub fn creating_ignores_secrets(worlds: Worlds, user: User, change: NewGame) -> ProofOnly<Bool>
+    fails nothing {
+  claim result
+
+  worlds.agree_on((db, tx) => change.save(user, edit db, edit tx))
+}
+
+pub type HostingCall = current_setup | update(Edit<Setup>) | call_off | remove_player(Removal)
 
 pub fn hosting_ignores_secrets(
   worlds: Worlds,
@@ -164,7 +169,6 @@ pub fn hosting_ignores_secrets(
   claim result
 
   match call {
-    :create(change) => worlds.agree_on((db, tx) => change.save(user, edit db, edit tx))
     :current_setup => worlds.agree_on((db, _) => hosting.current_setup(user, db, id))
     :update(change) => worlds.agree_on((db, _) => hosting.update(user, edit db, id, change))
     :call_off => worlds.agree_on((db, _) => hosting.call_off(user, edit db, id))

@@ -87,11 +87,11 @@ pub Deal is backend.Change {
     proof permutation_distinct(game.players, guests, it => it)
     prove game.players.has(game.host_id)
     game.objects = arrange(game.objects, @drawn.object_order)
-    opening = Market(game.players.size)
+    opening = Play { market: Market(game.players.size), turn_began: tx.now }
     hand_out_values(edit db.values, id, game.players, @drawn)
-    turn_mail.queue(edit tx, id, game, opening)
     db.games.put(id, game)
-    db.plays.insert(id, Play { market: opening, turn_began: tx.now })
+    turn_mail.post(edit db.outbox, id, game, opening)
+    db.plays.insert(id, opening)
   }
 }
 
@@ -102,6 +102,7 @@ fn hand_out_values(
   drawn: Shuffle,
 ) {
   require players.size <= max_players
+  claim every key: (Text, Text) { key.0 == id or values.row(key) == (old values).row(key) }
   claim if players.all_distinct(it => it) {
     every seat, player_id in players {
       values.row((id, player_id)) == Private(player_id, drawn.values_for(seat, players.size * 2))

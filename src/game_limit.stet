@@ -13,7 +13,7 @@ pub fn start(edit db: State, edit tx: Tx, game: Game) -> Text {
   claim fails == (earlier.count(it => (old tx).now < it.at + 24h) >= 30)
   claim if fails { identical(db, old db) }
 
-  var starts = (db.starts.get(game.host_id) else []).filter(it => tx.now < it.at + counts_for)
+  var starts = still_counting(db.starts.get(game.host_id) else [], tx.now)
   if starts.size >= max_starts {
     fail calls.forbidden("You've started {max_starts} games in the last 24 hours. Try again later.")
   }
@@ -23,4 +23,8 @@ pub fn start(edit db: State, edit tx: Tx, game: Game) -> Text {
   db.starts.put(game.host_id, starts)
   db.games.insert(id, game)
   id
+}
+
+fn still_counting(starts: [Start], now: Moment) -> List<Start> {
+  starts.filter(it => now < it.at + counts_for)
 }

@@ -14,7 +14,6 @@ import ./main { play }
 import ./market { pass_to_the_end }
 import ./party { Party, board_of, dealt_to }
 import ./rematch { Rematch }
-import ./seating
 
 pub const refusal = "You've started 30 games in the last 24 hours. Try again later."
 

@@ -59,7 +59,7 @@ fn board_for(db: State, user: User, id: Str) -> Board {
 }
 
 fn rematch_of(db: State, game: Game, play: Play) -> OpenRematch? {
-  next = try access.open_rematch(db, play)
+  (_, next) = try access.open_rematch(db, play)
   OpenRematch { host: try game.players.find(next.host_id), code: next.code }
 }
 

@@ -2,7 +2,6 @@
 // Most moves are wrong in some way, and each has to be refused exactly when the model refuses it.
 import random { Rng }
 import server/backend { fake_user }
-import server/jobs { Queue }
 import server/saved_state
 import ../share/setup { Pace }
 import ../share/terms { Offer, Outcome, Status, Swap, Value, Verdict }
@@ -10,7 +9,6 @@ import ./dealing { dealt_state, game_in, values_in }
 import ./games
 import ./state { State }
 import ./trading
-import ./turn_mail { Notices }
 
 type Kind = propose | pass | accept | refuse | withdraw | move_on
 
@@ -28,7 +26,7 @@ data Model {
   turn_began: Moment = Moment.epoch(),
   offers: List<Offer> = [],
   skipped_turns: List<Size> = [],
-  just_mailed: Set<Size> = Set(),
+  just_mailed: List<Size> = [],
 }
 
 fn Model.mover(self) -> Size? {
@@ -41,7 +39,7 @@ fn Model.is_over(self) -> Bool {
 
 // Returns whether the move is allowed.
 fn Model.apply(edit self, move: Move, now: Moment) -> Bool {
-  @just_mailed = Set()
+  @just_mailed = []
   is_stranger = move.swap.proposer >= @values.size
   if is_stranger { return false }
   if move.kind is :accept | :refuse | :withdraw { return @close_offer(move) }
@@ -70,9 +68,10 @@ fn Model.apply(edit self, move: Move, now: Moment) -> Bool {
 }
 
 // Whoever's turn it is, or at the last call, everyone who has an offer to answer.
-fn Model.awaited(self) -> Set<Size> {
-  if @mover() is some(seat) { return Set.of([seat]) }
-  Set.of(@offers.filter(offer => offer.status == :open).map(offer => offer.swap.responder))
+fn Model.awaited(self) -> List<Size> {
+  if @mover() is some(seat) { return [seat] }
+  responders = @offers.filter(offer => offer.status == :open).map(offer => offer.swap.responder)
+  List<Size>.filled_by(@values.size, seat => seat).filter(seat => responders.has(seat))
 }
 
 fn Model.can_offer(self, swap: Swap) -> Bool {
@@ -121,9 +120,8 @@ fn compare(got: Int, gave: Int) -> Verdict {
 
 // ## The real game
 
-// Returns how many mails the move queued for each seat, or none if it was refused. The server's
-// rules have to pass it too.
-fn send(edit db: State, move: Move, now: Moment) -> List<Int>? {
+// Returns whether the move was accepted. The server's rules have to pass it too.
+fn send(edit db: State, move: Move, now: Moment) -> Bool {
   Move { kind, turn, swap: Swap { proposer, given, responder, wanted } } = move
   (user, before) = (fake_user(game_in(db).players.get(proposer) else "stranger"), copy db)
   var tx = saved_state.fake_tx(user.id, now)
@@ -135,12 +133,21 @@ fn send(edit db: State, move: Move, now: Moment) -> List<Int>? {
     :withdraw => trading.withdraw(user, edit db, edit tx, "game", turn)
     :move_on => trading.move_on(user, edit db, edit tx, "game", turn)
   } catch _ {
-    return none
+    return false
   }
 
   saved_state.run_rules(before, db, edit tx)
   expect tx.broken_rule is none
-  game_in(db).players.map(player_id => Notices {}.count_for(tx, player_id))
+  true
+}
+
+// Empties the outbox, and returns the seat that each of its mails was for.
+fn take_mail(edit db: State) -> List<Size> {
+  notices = db.outbox.all().values()
+  db.outbox.clear()
+  notices.map(
+    notice => game_in(db).players.find(notice.player_id) else panic("they aren't playing")
+  )
 }
 
 fn expect_same_board(db: State, model: Model, viewer: Size) {
@@ -190,6 +197,8 @@ test "a whole game agrees with the plain model" (seats: Seats, pace: Pace, seed:
     holders: List.filled_by(2 * seats, object => object / 2),
   }
 
+  expect take_mail(edit db).sorted() == if model.is_by_mail { model.awaited() } else { [] }
+
   var moves_after_the_end = 0
   while moves_after_the_end < 20 {
     // Now and then, wait until the time is just up, or a millisecond short of that.
@@ -199,12 +208,9 @@ test "a whole game agrees with the plain model" (seats: Seats, pace: Pace, seed:
     }
 
     move = some_move(edit dice, model)
-    (mails, is_allowed) = (send(edit db, move, now), model.apply(move, now))
-    expect (mails is not none) == is_allowed
-    for seat, count in mails else [] {
-      expect count == if model.just_mailed.has(seat) { 1 } else { 0 }
-    }
-
+    (was_accepted, is_allowed) = (send(edit db, move, now), model.apply(move, now))
+    expect was_accepted == is_allowed
+    expect take_mail(edit db).sorted() == model.just_mailed
     expect_same_board(db, model, dice.below(seats))
     if model.is_over() { moves_after_the_end += 1 }
   }

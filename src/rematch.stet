@@ -30,14 +30,21 @@ pub Rematch is backend.Change {
       }
     }
 
+    // Nobody else gains or loses a seat at the table that the user ends up at.
+    claim if succeeds {
+      every other: Text {
+        other == user.id or is_seated(db, result, other) == is_seated(old db, result, other)
+      }
+    }
+
     // Someone who asks for a table of their own is its host.
     claim if succeeds and @wants_own_table { db.games.row(result)?.host_id == user.id }
 
     access.Sitting { game, play, .. } = access.sitting(db, user, @id)
     if play.market.phase() is not :over { fail calls.invalid("Finish this game first.") }
-    if access.open_rematch(db, play) is some(waiting)
-        and (not @wants_own_table or access.is_host(user, waiting)) {
-      return seating.sit_down(user, edit db, waiting.code)
+    if access.open_rematch(db, play) is some((waiting_id, waiting)) {
+      if access.is_host(user, waiting) { return waiting_id }
+      if not @wants_own_table { return seating.sit_down(user, edit db, waiting.code) }
     }
 
     next = Game { ..game, host_id: user.id, code: @code, players: [user.id] }
@@ -45,4 +52,8 @@ pub Rematch is backend.Change {
     db.plays.put(@id, Play { ..play, rematch_code: @code })
     new_id
   }
+}
+
+spec fn is_seated(db: State, id: Str, player_id: Str) -> Bool {
+  db.games.row(id) is some(game) and game.players.has(player_id)
 }

@@ -2,6 +2,7 @@
 // synced to a log on disk before the reply is sent.
 part state_rules
 
+import json { Json }
 import server/members
 import server/private_rows { Private }
 import server/saved_state
@@ -48,6 +49,21 @@ pub fn Play.is_overdue(self, pace: Pace, now: Moment) -> Bool { now >= @turn_beg
 // A game that an account started, which may since have been called off.
 pub data Start { game_id: Text, at: Moment }
 
+// All that goes into a mail that tells a player that a game is waiting for them.
+pub data Notice { player_id: Text, game_id: Text, title: Text, is_last_call: Bool, began: Moment }
+
+pub Notice is Json { is_saved = true }
+
+pub data NoticeIndexes { due: store.Due }
+
+pub NoticeIndexes is store.Indexes<NoticeKey, Notice> {
+  fn add_keys(edit self, _key: NoticeKey, notice: Notice) { @due.add(notice.began) }
+}
+
+// The game's id, the turn and the seat.
+pub type NoticeKey = (Text, Int, Int)
+pub type Outbox = store.Table<NoticeKey, Notice, store.InMemory, NoticeIndexes>
+
 pub type State {
   // By user id. Show these to others, and not email addresses.
   pub names: store.Table<Text, UserName> = store.Table(),
@@ -59,6 +75,7 @@ pub type State {
   pub hunches: store.Table<(Text, Text, Int), Private<Hunch>> = store.Table(),
   // By user id. Those that no longer count toward the limit go when the user starts another.
   pub starts: store.Table<Text, List<Start>> = store.Table(),
+  pub outbox: Outbox = store.Table(),
 }
 
 pub State is store.Tables
@@ -85,7 +102,7 @@ pub State is saved_state.Stored {
   // nothing is saved. `proved require` has `stet prove` show that no mutation breaks that one.
   fn rules(before: State, after: State, edit tx: saved_state.Tx) {
     // A new table won't compile until it's listed here. Give it a rule too.
-    State { names, games: _, plays: _, values: _, hunches, starts: _ } = after
+    State { names, games: _, plays: _, values: _, hunches, starts: _, outbox: _ } = after
 
     only_own_name = names.all_changes(before.names, (member_id, _, _) => member_id == tx.user_id)
     tx.guard_rule(
@@ -148,6 +165,12 @@ pub State is saved_state.Stored {
       clock_follows_turns(before, after, tx.now),
     )
     proved require kept_clock
+
+    kept_mail = tx.keeps_rule(
+      "a player is only mailed as a slow game begins to wait for them",
+      mail_follows_turns(before, after),
+    )
+    proved require kept_mail
 
     kept_offers = tx.keeps_rule(
       "an offer keeps its terms, and is only closed by someone who may close it",

@@ -154,6 +154,42 @@ test "the clock starts with each turn, and not when an offer is answered" {
   expect ruling("bo", was, refused, 1m, restarts_clock: true).starts_with("the clock")
 }
 
+// Has Ann change the market of a game with Bo, and mail the player in `seat` about it.
+fn may_mail(was: Market, now: Market, seat: Size, pace: Pace = :relaxed) -> Bool {
+  var before = sample_state(), tx = saved_state.fake_tx("ann", Moment.epoch() + 24h)
+  before.games.put("dealt", Game { ..anns_game("dealt"), pace })
+  before.plays.put("dealt", Play { market: was, turn_began: Moment.epoch() })
+  var after = copy before
+  if now != was {
+    after.plays.put("dealt", Play { market: now, turn_began: tx.now })
+  }
+
+  after.outbox.put(("dealt", now.turn, seat), Notice {
+    player_id: ["ann", "bo"][seat],
+    game_id: "dealt",
+    title: "Attic",
+    is_last_call: now.phase() is :last_call,
+    began: tx.now,
+  })
+
+  saved_state.run_rules(before, after, edit tx)
+  tx.broken_rule is none
+}
+
+test "a player is only mailed as a slow game begins to wait for them" {
+  expect may_mail(Market(2), with_offer(), 1)
+  expect not may_mail(Market(2), with_offer(), 0)
+  expect not may_mail(Market(2), with_offer(), 1, :live)
+  expect not may_mail(with_offer(), with_offer(), 1)
+
+  last_turn = market_after(with_offer(), (edit it) => {
+    for turn in 1..11 { it.pass(turn % 2, turn) }
+  })
+
+  last_call = market_after(last_turn, (edit it) => it.move_on(0, 11, true))
+  expect may_mail(last_turn, last_call, 1) and not may_mail(last_turn, last_call, 0)
+}
+
 test "an offer keeps its terms" {
   expect ruling(each("ann", "bo"), with_offer(2), with_offer(3)).starts_with("an offer keeps")
 }

@@ -91,6 +91,26 @@ inline fn clock_follows_turns(before: State, after: State, time: Moment) -> Bool
   })
 }
 
+inline fn mail_follows_turns(before: State, after: State) -> Bool {
+  after.outbox.all_changes(before.outbox, (key, _, new_notice) => {
+    notice = new_notice else return true
+    (id, turn, seat) = key
+    (some(game), some(play)) = (after.games.get(id), after.plays.get(id)) else return false
+    is_awaited = if turn < play.market.seats * 6 {
+      seat == turn % play.market.seats
+    } else {
+      play.market.offers.any(offer => offer.status is :open and offer.swap.responder == seat)
+    }
+
+    game.pace is :relaxed
+      and turn == play.market.turn
+      and before.plays.get(id)?.market.turn != turn
+      and is_awaited
+      and game.players.get(seat) == notice.player_id
+      and notice.game_id == id
+  })
+}
+
 // The last call lasts while an offer is open, so this also keeps it from being cut short.
 inline fn offers_are_respected(before: State, after: State, user_id: Str, time: Moment) -> Bool {
   after.plays.all_changes(before.plays, (id, old_play, new_play) => {

@@ -18,13 +18,13 @@ export mutation propose(
   responder: Size,
   wanted: Size,
 ) {
-  make_move(edit db, edit tx, user, id, (edit market, seat) => {
+  make_move(edit db, user, tx.now, id, (edit market, seat) => {
     market.propose(Swap { proposer: seat, given, responder, wanted }, turn)
   })
 }
 
 export mutation pass(user: User, edit db: State, edit tx: Tx, id: Text, turn: Int) {
-  make_move(edit db, edit tx, user, id, (edit market, seat) => market.pass(seat, turn))
+  make_move(edit db, user, tx.now, id, (edit market, seat) => market.pass(seat, turn))
 }
 
 export mutation accept(user: User, edit db: State, edit tx: Tx, id: Text, turn: Int) {
@@ -69,17 +69,17 @@ export mutation accept(user: User, edit db: State, edit tx: Tx, id: Text, turn: 
   Swap { proposer, given, responder, wanted } = play.market.offers[at].swap
   for_proposer = access.verdict(db, id, game.players[proposer], given, wanted)
   for_responder = access.verdict(db, id, game.players[responder], wanted, given)
-  make_move(edit db, edit tx, user, id, (edit market, seat) => {
+  make_move(edit db, user, tx.now, id, (edit market, seat) => {
     market.accept(seat, turn, for_proposer, for_responder)
   })
 }
 
 export mutation refuse(user: User, edit db: State, edit tx: Tx, id: Text, turn: Int) {
-  make_move(edit db, edit tx, user, id, (edit market, seat) => market.refuse(seat, turn))
+  make_move(edit db, user, tx.now, id, (edit market, seat) => market.refuse(seat, turn))
 }
 
 export mutation withdraw(user: User, edit db: State, edit tx: Tx, id: Text, turn: Int) {
-  make_move(edit db, edit tx, user, id, (edit market, seat) => market.withdraw(seat, turn))
+  make_move(edit db, user, tx.now, id, (edit market, seat) => market.withdraw(seat, turn))
 }
 
 // The server's clock decides this, since a player's may be wrong.
@@ -90,13 +90,13 @@ export query is_overdue(user: User, db: State, now: Now, id: Text) -> Bool {
 
 export mutation move_on(user: User, edit db: State, edit tx: Tx, id: Text, turn: Int) {
   is_late = is_overdue(user, db, tx.now, id)
-  make_move(edit db, edit tx, user, id, (edit market, seat) => market.move_on(seat, turn, is_late))
+  make_move(edit db, user, tx.now, id, (edit market, seat) => market.move_on(seat, turn, is_late))
 }
 
 fn make_move(
   edit db: State,
-  edit tx: Tx,
   user: User,
+  now: Moment,
   id: Str,
   move: fn(edit Market, Size) fails Refusal,
 ) {
@@ -104,8 +104,8 @@ fn make_move(
   var play = copy sitting.play
   move(edit play.market, sitting.seat) catch refusal { fail calls.invalid(refusal.message) }
   if play.market.turn != sitting.play.market.turn {
-    play.turn_began = tx.now
-    turn_mail.queue(edit tx, id, sitting.game, play.market)
+    play.turn_began = now
+    turn_mail.post(edit db.outbox, id, sitting.game, play)
   }
 
   db.plays.put(id, play)

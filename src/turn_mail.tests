@@ -174,7 +174,7 @@ test "a line break in a game's name neither stops its mail nor adds a header" wi
 }
 
 test "any name for a game makes a mail that can be sent" (title: Title, is_last_call: Bool) {
-  notice = Notice { player_id: "0", game_id: "game", title, is_last_call, deadline: Moment.epoch() }
+  notice = Notice { player_id: "0", game_id: "game", title, is_last_call, began: Moment.epoch() }
   (subject, text) = wording(notice, "https://app.example")
   address = smtp.Address.parse("ann@example.com") else panic("that's an address")
   mailbox = smtp.Mailbox { name: "", address }
