@@ -1,3 +1,4 @@
+import tasks
 import test_tabs
 import server/scenarios {
   Checkpoint, OutgoingCall, becomes_true, checkpoint, kill, power_loss, set_peer, start, wait,
@@ -75,6 +76,20 @@ test "the last call is one mail, to whoever has offers to answer, and a quick ga
     for turn in turns { party.clients[2].send(Server.trading.refuse(party.id, turn)) }
     expect party.board().phase is :over
     expect mail_counts(party, since) == expected
+  })
+}
+
+test "a turn that's taken as it's skipped mails the next player once" with scenarios {
+  play(() => {
+    (party, since) = slow_party()
+    wait(24h)
+    moves = [
+      party.clients[0].new_call(Server.trading.pass(party.id, 0)),
+      party.clients[1].new_call(Server.trading.move_on(party.id, 0)),
+      party.clients[2].new_call(Server.trading.move_on(party.id, 0)),
+    ]
+    expect tasks.map_index(3, at => moves[at].send().status()).count(status => status == 200) == 1
+    expect mail_counts(party, since) == [1, 1, 0]
   })
 }
 

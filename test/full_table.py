@@ -2,7 +2,8 @@
 """Plays the largest game on the built server, and checks it against a plain model.
 
 Eight players make an offer on each of the 48 turns, and answer about half of them at once. The
-server starts with no data, and prints the codes that it would mail.
+server starts with no data, and prints the codes and the turns that it would mail. The host then
+sends 60 requests for new games at once.
 """
 import http.cookiejar
 import json
@@ -13,8 +14,10 @@ import socket
 import subprocess
 import tempfile
 import time
+import urllib.error
 import urllib.request
 import uuid
+from concurrent.futures import ThreadPoolExecutor
 from pathlib import Path
 
 SEATS = 8
@@ -57,7 +60,7 @@ class Player:
 def deal(players):
     host = players[0]
     objects = "\n".join(THINGS)
-    game = host.call("hosting/create", chosen=dict(title="Full table", objects=objects))
+    game = host.call("hosting/create", chosen=dict(title="Full table", objects=objects, pace="relaxed"))
     code = host.call("games/show", id=game)["gathering"]["code"]
     for friend in players[1:]:
         friend.call("seating/sit_down", code=code)
@@ -69,7 +72,7 @@ def in_a_word(gain):
     return "better" if gain > 0 else "worse" if gain < 0 else "equal"
 
 
-def play(game, seated):
+def play(game, seated, log):
     dice = random.Random(1)
     values = [seated[seat - 1].board(game)["players"][seat]["values"] for seat in range(SEATS)]
     assert all(len(set(prices)) == SEATS for prices in zip(*values))
@@ -111,12 +114,27 @@ def play(game, seated):
         propose(turn)
         if dice.random() < 0.5:
             accept(dice.choice(list(open_offers)))
+    awaited = {holders[wanted] for _, wanted in open_offers.values()}
     while open_offers:
         accept(dice.choice(list(open_offers)))
 
     board = seated[0].board(game)
     assert board["phase"] == "over"
     assert [player["values"] for player in board["players"]] == values
+
+    assert eventually(lambda: log.read_text().count(f"/games/{game}") == 6 * SEATS + len(awaited))
+
+
+def flood(host):
+    def is_started(_):
+        try:
+            return bool(host.call("hosting/create", chosen=dict(title="More", objects="\n".join(THINGS))))
+        except urllib.error.HTTPError as refusal:
+            assert "You've started 30 games" in json.dumps(json.load(refusal))
+            return False
+
+    with ThreadPoolExecutor(10) as pool:
+        assert sum(pool.map(is_started, range(60))) == 29
 
 
 def is_listening(port):
@@ -133,7 +151,9 @@ def main():
             server = subprocess.Popen([os.environ["PROGRAM"]], env=settings, stdout=output, stderr=output)
         try:
             eventually(lambda: is_listening(port))
-            play(*deal([Player(port, log, f"player{number}") for number in range(SEATS)]))
+            players = [Player(port, log, f"player{number}") for number in range(SEATS)]
+            play(*deal(players), log)
+            flood(players[0])
         except BaseException:
             print(log.read_text()[-2000:])
             raise
