@@ -41,7 +41,7 @@ The game:
 - The host picks a pace of two minutes or a day for each turn. Nothing happens by itself when that's up, but any other player may then skip the turn. The last call gets as long, and any player may then end it.
 - The clock runs while the server is down.
 - The host sees names and never addresses, and guests need no approval.
-- An invitation's link can be pasted in place of its code, with or without spaces around it or a slash at its end, and whatever site name it begins with. It never leads to another site.
+- An invitation's link can be pasted in place of its code, with or without spaces around it or a slash at its end, and whatever site name it begins with. Anything after a ? or # is ignored. It never leads to another site.
 - Removing a player changes the invitation, so that the old one doesn't let them back in.
 - The host can't leave a game, only call it off.
 - Players in one game whose names read alike are numbered, as in "Sam (2)", and so is anyone who is called "You".

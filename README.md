@@ -15,6 +15,7 @@ Start reading at src/market.stet, which has the rules of play. src/state.stet ha
 - What you're shown of it is the same whatever anyone else's hunches are, and until the end, whatever your own values are. Each entry in your list of games is made from that alone. Which games are listed, and in what order, is only tested.
 - Every other call about a game, such as a move, gets the same reply or refusal whatever anyone's values and hunches are. It saves the same things too, apart from the two verdicts on an accepted swap. A test fails when a route is added, as a reminder to prove that one too.
 - The verdict that's saved for each trader is the exact comparison of their own two values.
+- What a call leaves to be mailed, and to whom, is the same whatever anyone's values, hunches and verdicts are. The compiler checks that the code that sends it reads no game. The few lines that pass it from the outbox to that code are only tested.
 
 **The deal** (src/shuffle.stet, src/shuffle_proofs.stet and src/dealing.stet)
 - The seats, the objects and each object's values are shuffled separately, and dealt just as they were drawn. No player or object is lost or doubled, and no two players value an object alike.
@@ -32,11 +33,18 @@ Start reading at src/market.stet, which has the rules of play. src/state.stet ha
 - Asking for a seat needs the game's current invitation, which a finished game's players are given for its rematch. Nobody is seated by someone else or has two seats, only the host removes another player, and the host keeps their seat.
 - Nobody changes someone else's hunches, or their own after the end.
 
+**Mail, rematches and the limit** (src/turn_mail.stet, src/rematch.stet, src/game_limit.stet and `State.rules`)
+- A mail about a game is only saved at a day a turn, by the change that begins a turn or the last call. It's for the player whose turn it is, or at the last call for one with an open offer to answer. That each of them then gets exactly one, at their own address, and what it says, is only tested.
+- Starting a rematch changes no game's play or result, and seats or unseats nobody else. Every other table keeps its invitation, and whoever asks for another rematch ends up hosting one.
+- No account starts more than 30 games in any 24 hours by the server's clock, whatever the route: each new game is counted, counts for a full 24 hours, and leaves its host with no more than 30 that count. The limit refuses a game only when 30 do.
+
 The proofs take Stet's store, sign-in and random numbers on trust. They say nothing of how long a reply takes, or of a call that panics. Those about secrets leave out the routes for accounts, though the compiler checks that those never open a private row.
 
 ## What's only tested
-- Whole games of 2 to 8 players against a plain model, with wrong moves and waits that end a millisecond early (src/plain_game.tests), and the largest game on the built server.
-- That a fair request to host, join, deal or note a hunch is accepted. What an invitation shows, that removing a player changes it, and rematches.
+- Whole games of 2 to 8 players against a plain model, with wrong moves, waits that end a millisecond early and who is mailed (src/plain_game.tests), and the largest game on the built server.
+- That a fair request to host, join, deal or note a hunch is accepted. What an invitation shows, that removing a player changes it, and that its link does what its code does.
+- Which rematch is offered, that it has the finished game's collection, and that players who press "Play again" together share a table.
+- That a move goes through while mail is down or isn't set up, and that its mail follows.
 - That visitors are kept out, and who may look after accounts.
 - That no two players or objects in a game have names that read alike.
 - All that the page shows, including long names and those that run right to left.
