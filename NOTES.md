@@ -15,26 +15,28 @@ Who may see and do what:
 - No mail tells anyone anything about a value or a hunch, even by being sent. Nor does one have another player's address.
 
 The game:
-- Your own values never reach your screen before the end. You always see your rivals'.
+- Your own values never reach your screen before the end. You always see your rivals', for each object that has been dealt or has arrived.
+- Until an object arrives on the barrow, nothing that any player is sent, even the host, depends on which it is or what it's worth.
 - Before the end, the app tells you nothing about your own values except your verdicts, and that they differ from your rivals'. That goes for a refusal too.
-- The deal is fair: each order of play, each choice and order of objects, and each set of values is as likely as any other.
+- The deal is fair: each order of play, each choice and order of objects, and each set of values is as likely as any other. That goes for the barrow's objects too.
 - No two players have the same value for an object.
 - After the deal, the players, the objects and the values never change.
-- Everyone holds exactly two objects at all times.
+- Each object that has been dealt or has arrived is always in exactly one place, and every player holds exactly two.
 - Players take turns in order, one each in each of six rounds. Nobody loses a turn before their time is up, and nobody cuts the last call short while an offer is open.
-- An object changes hands only when one holder has offered the swap and the other accepts it.
+- An object changes hands only when one holder has offered the swap and the other accepts it, or when a player swaps one of their own for one on the barrow, on their turn.
+- Nobody swaps with the barrow more than three times in a game, by any route or race.
 - An offer keeps the terms that were proposed. Only its responder accepts or refuses it, and only its proposer withdraws it.
-- An offer lapses if either object changes hands. An offer that has closed never reopens, even if the objects come back.
+- An offer lapses if either object changes hands, which includes going on the barrow. An offer that has closed never reopens, even if the objects come back.
 - The verdict after a swap compares the trader's two hidden values exactly, and says only better, worse or equal.
 - A finished game's result never changes.
 - Starting a rematch seats or unseats nobody else.
-- The winner is whoever's two objects add up to the most, by their own values. A tie is shared.
+- The winner is whoever's two objects add up to the most, by their own values. A tie is shared. What's left on the barrow scores for nobody.
 
 ## Other rules
 - A game has 2 to 8 players and 4 to 40 objects, no two with names that read alike. Values are whole numbers from 1 to 20.
 - One player may value two objects alike.
-- The deal picks two objects for each player at random, and any others sit the game out.
-- A turn is one offer, of one object for one, or a pass. A swap that's already on offer can't be offered again.
+- The deal picks two objects for each player at random, and up to six more if there's a barrow. Any others sit the game out.
+- A turn is one offer, of one object for one, or one swap with the barrow, or a pass. A swap that's already on offer can't be offered again.
 - An offer can be answered at any later time.
 - Whoever made an offer can withdraw it, but doesn't get the turn back.
 - After the last turn comes the last call. The game ends once no offer is open.
@@ -46,14 +48,24 @@ The game:
 - The host can't leave a game, only call it off.
 - Players in one game whose names read alike are numbered, as in "Sam (2)", and so is anyone who is called "You".
 - Names of players or objects read alike if they differ only in case, spacing or invisible characters, apart from those that flags are made of. Characters that reverse text are left out of both.
-- Any player of a finished game can start a rematch with the same collection, and hosts it. The others are offered a seat until it's dealt or called off, or its host removes someone. Players who press "Play again" at the same moment end up at one table.
+- Any player of a finished game can start a rematch with the same collection and the same choice of a barrow, and hosts it. The others are offered a seat until it's dealt or called off, or its host removes someone. Players who press "Play again" at the same moment end up at one table.
 - While a rematch is on offer, each player but its host can start another, even if they have a seat in it. From then on the finished game offers the newest, and the earlier one is an ordinary game, with its players and its invitation. It isn't offered again when the newest is dealt or called off.
 - A game counts toward its host's 30 for exactly 24 hours from when they started it, even if it's a rematch or is called off. Games from before the limit don't count. One more is refused, nothing is saved, and what was typed stays in the form. Taking a seat, editing, dealing and playing are never limited.
 - A hunch is junk (1 to 7), decent (8 to 13) or treasure (14 to 20). It can be changed until the end, and doesn't count toward the score.
 - Every player sees every offer and its answer.
 
+The barrow:
+- The host's box, "Bring in spare objects on a barrow", is ticked for a new game, and can be changed until the deal. Games from before the barrow have it unticked. With it unticked, or nothing spare, there's no barrow.
+- The lobby tells everyone whether there's a barrow, and how many objects it would get with the players who have joined. The deal needs no objects for it.
+- Two objects arrive as each of rounds 3, 4 and 5 begins, while they last, however the previous turn ended. Until then the board says only how many are to come, and when the next are due.
+- An object that has arrived is like any other, and can have a hunch. A move or a hunch that names one that's yet to arrive is refused as if it named no object at all.
+- A swap with the barrow happens at once, needs nobody's consent and uses the turn, so there are none in the last call. What was given stays on the barrow, for anyone to take.
+- It gets a verdict like any swap, which counts in the reminders. The ledger and the results have it too, and the ledger has each arrival.
+- Everyone sees how many swaps with the barrow each player has left. A fourth is refused with "You've used your three swaps with the barrow." A refused one changes nothing, and doesn't count.
+- An offer can't name an object that's on the barrow.
+
 Mail about a game:
-- At a day a turn, a player gets one mail when their turn begins, whether by the deal, an offer, a pass or a skip. It names the game, says that they have a day, and links to the board.
+- At a day a turn, a player gets one mail when their turn begins, whether by the deal, an offer, a swap with the barrow, a pass or a skip. It names the game, says that they have a day to take their turn, and links to the board.
 - When the last call begins, each player with an open offer to answer gets one such mail, however many offers wait.
 - Nothing else sends one, such as a move that's refused or repeated. At two minutes a turn, nobody is mailed.
 - A move goes through even if mail is down or isn't set up. Its mail is tried again until the player's day is up, and is then dropped. It may come after they've moved, so it gives the deadline, in UTC.
