@@ -25,12 +25,18 @@ pub NewGame is backend.Change {
       pace: @chosen.pace,
       objects: collection.parse(@chosen.objects),
       players: [user.id],
+      wants_barrow: @chosen.wants_barrow,
     })
   }
 }
 
 fn setup_of(game: Game) -> Setup {
-  Setup { title: game.title, objects: game.objects.join("\n"), pace: game.pace }
+  Setup {
+    title: game.title,
+    objects: game.objects.join("\n"),
+    pace: game.pace,
+    wants_barrow: game.wants_barrow,
+  }
 }
 
 export query current_setup(user: User, db: State, id: Text) -> Setup {
@@ -39,8 +45,8 @@ export query current_setup(user: User, db: State, id: Text) -> Setup {
 
 export mutation update(user: User, edit db: State, id: Text, change: Edit<Setup>) -> Setup {
   game = access.game_to_set_up(db, user, id)
-  Setup { title, objects, pace } = change.over(setup_of(game))
-  edited = Game { ..game, title, pace, objects: collection.parse(objects) }
+  Setup { title, objects, pace, wants_barrow } = change.over(setup_of(game))
+  edited = Game { ..game, title, pace, objects: collection.parse(objects), wants_barrow }
   db.games.put(id, edited)
   setup_of(edited)
 }

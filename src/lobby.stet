@@ -14,6 +14,7 @@ pub data Lobby {
   pace: Pace,
   code: Text,
   objects: List<ObjectName>,
+  wants_barrow: Bool,
   guests: List<Guest>,
   is_host: Bool,
 }
@@ -25,6 +26,7 @@ pub fn lobby_for(db: State, user: User, id: Str, game: Game) -> Lobby {
     pace: game.pace,
     code: game.code,
     objects: game.objects,
+    wants_barrow: game.wants_barrow,
     guests: game.players.map(player_id => Guest {
       id: player_id,
       name: player_name(db, game, player_id),

@@ -25,6 +25,7 @@ pub data Game {
   pace: Pace,
   objects: List<ObjectName>,
   players: List<Text>,
+  wants_barrow: Bool = false,  // Games from before the barrow are read with this default.
 } where players.size <= max_players and objects.size <= max_objects
 
 pub data GameIndexes { player: store.Index<Text>, code: store.Index<Text> }

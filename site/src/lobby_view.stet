@@ -6,7 +6,7 @@ import icons { Icon }
 import router
 import widgets/dialog
 import widgets/toasts
-import ../../share/setup { deal_refusal, max_players }
+import ../../share/setup { deal_refusal, max_players, spare_count }
 import ../../src/dealing
 import ../../src/hosting
 import ../../src/lobby { Guest, Lobby }
@@ -48,13 +48,23 @@ pub view LobbyView(game: Lobby) {
     </div>
     <section>
       <h2>"The odds and ends"</h2>
-      <p class="muted">"Everyone is dealt two of these at random. Any others sit the game out."</p>
+      <p class="muted deal-plan">"Everyone is dealt two of these at random. {barrow_plan(game)}"</p>
       <ul class="heap">
         for name in game.objects { <li><Named name={name}/></li> }
       </ul>
     </section>
     <section><h2>"How to play"</h2><HowToPlay/></section>
   </main>
+}
+
+fn barrow_plan(game: Lobby) -> Text {
+  if not game.wants_barrow { return "There's no barrow, so any others sit the game out." }
+  spares = spare_count(game.wants_barrow, game.guests.size, game.objects.size)
+  if spares == 0 {
+    return "With the players who have joined, none are spare, so there's no barrow."
+  }
+
+  "With the players who have joined, the barrow would get {spares.with_noun("object", "objects")}. Any others sit the game out."
 }
 
 view DealButton(game: Lobby) {

@@ -109,6 +109,10 @@ view SetupFields(edit draft: Draft<Setup>) {
     }
   </div>
   <label>
+    <input type="checkbox" checked={edit @draft.wants_barrow}/>
+    "Bring in spare objects on a barrow"
+  </label>
+  <label>
     "Pace"
     <select value={edit @draft.pace}>
       for pace in Pace.all { <option value={pace.name}>{pace.label}</option> }
