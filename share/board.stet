@@ -8,6 +8,7 @@ pub data Player { name: Text, values: List<Value>? }
 // `host` is their seat in the game that has finished, and `code` is the new game's invitation.
 pub data OpenRematch { host: Size, code: Text }
 
+// Of an object that has yet to arrive, it has nothing but a place in the count `to_come`.
 pub data Board {
   id: Text,
   title: Text,
@@ -15,6 +16,7 @@ pub data Board {
   players: List<Player>,
   my_seat: Size,
   holders: List<Size>,
+  to_come: Size = 0,
   phase: Phase,
   turn: Size,
   mover: Size?,

@@ -8,6 +8,7 @@ pub const hand_size = 2
 pub const min_objects = min_players * hand_size
 pub const max_objects = 40
 pub const max_spares = 6
+pub const max_in_play = max_players * hand_size + max_spares
 
 pub type Title = Text
   where not it.is_blank() and it.char_count() <= 60, "Name the game, in up to 60 characters."

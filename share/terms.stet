@@ -1,11 +1,22 @@
 // The words of the game, which the server and the page both use.
 //
 // A player is known by their seat, which is their place in the order of play. An object is known by
-// its place in the deal, so seat 0 starts with objects 0 and 1. Turns are counted from 0 through
-// the whole game, and an offer is known by the turn on which it was made.
+// its place in the deal, so seat 0 starts with objects 0 and 1, and the barrow's come after the
+// last seat's, in the order in which they arrive. Turns are counted from 0 through the whole game,
+// and an offer is known by the turn on which it was made.
 
 pub const rounds = 6
 pub const max_value = 20
+
+// Takes the place of a seat, as the holder of an object that no player has. It's saved with a game.
+pub const the_barrow = 100
+
+pub const first_arrival_round = 3
+
+// How many objects have reached the barrow once this round has begun, if there are that many.
+pub fn arrivals_by(round: Int) -> Size {
+  if round < first_arrival_round { 0 } else { 2 * (round - first_arrival_round + 1) }
+}
 
 // What an object is worth to one player.
 pub type Value = Int where 1 <= it <= max_value

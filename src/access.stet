@@ -89,11 +89,15 @@ pub fn shown_values(db: State, user: User, id: Str, player_id: Str) -> List<Valu
     result is none
   }
 
+  // Nobody is shown a value for an object that's yet to arrive.
+  claim if result is some(shown) { shown.size == db.plays.row(id)?.market.in_play() }
+
   (game, play) = (try db.games.get(id), try db.plays.get(id))
   if not is_player(user, game) { return none }
   if player_id == user.id and play.market.phase() is not :over { return none }
   stored = try db.values.get((id, player_id))
-  copy try stored.read(private_rows.read_as(player_id))
+  values = try stored.read(private_rows.read_as(player_id))
+  values[..play.market.in_play()]
 }
 
 // This is all that anyone learns of their own values before the end.

@@ -5,7 +5,7 @@ import server/scenarios { wait }
 import ../share/setup { Setup }
 import ./account { joined }
 import ./dealing
-import ./hosting { attic, hosted, lobby_of }
+import ./hosting { attic, hosted, lobby_of, with_objects }
 import ./main { play }
 import ./party { dealt_to }
 import ./rematch
@@ -14,10 +14,6 @@ import ./seating
 with scenarios
 
 const box = "Bring in spare objects on a barrow"
-
-fn with_objects(count: Size) -> Setup {
-  Setup { ..attic, objects: List.filled_by(count, number => Text("Thing {number}")).join("\n") }
-}
 
 fn lobby_says(tab: BrowserTab, words: Str) -> Bool { tab.has_text(css(".deal-plan"), words) }
 

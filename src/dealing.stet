@@ -3,8 +3,8 @@ import calls { Seen }
 import server/backend { After, Tx, User }
 import server/private_rows { Private }
 import server/store
-import ../share/setup { deal_refusal, hand_size, max_players }
-import ../share/terms { Value }
+import ../share/setup { deal_refusal, max_in_play, max_players, spare_count }
+import ../share/terms { Value, the_barrow }
 import ./access
 import ./lobby { Lobby, lobby_for }
 import ./market { Market }
@@ -45,17 +45,26 @@ pub Deal is backend.Change {
         and db.games.row(dealt_id)?.players.size == market.seats
         and market.turn == 0
         and market.offers.is_empty()
-        and every object, holder in market.holders { holder == object / 2 }
+        and every object, holder in market.holders {
+          holder == if object < market.seats * 2 { object / 2 } else { the_barrow }
+        }
+    }
+
+    // If the box is ticked, the barrow gets up to six more, and otherwise none.
+    claim if succeeds and (old db).games.row(dealt_id) is some(was) {
+      most = was.players.size * 2 + if was.wants_barrow { 6 } else { 0 }
+      db.plays.row(dealt_id)?.market.holders.size == min(was.objects.size, most)
     }
 
     // Each player gets the values that were drawn for their seat. `State.rules` sees to it that
     // nobody has two.
     claim if succeeds
         and db.games.row(dealt_id) is some(now)
+        and db.plays.row(dealt_id) is some(play)
         and now.players.all_distinct(it => it) {
       every seat, player_id in now.players {
         access.true_values(db, dealt_id, player_id) is some(values)
-          and values == @drawn.values_for(seat, now.players.size * 2)
+          and values == @drawn.values_for(seat, play.market.holders.size)
       }
     }
 
@@ -87,8 +96,9 @@ pub Deal is backend.Change {
     proof permutation_distinct(game.players, guests, it => it)
     prove game.players.has(game.host_id)
     game.objects = arrange(game.objects, @drawn.object_order)
-    opening = Play { market: Market(game.players.size), turn_began: tx.now }
-    hand_out_values(edit db.values, id, game.players, @drawn)
+    spares = spare_count(game.wants_barrow, game.players.size, game.objects.size)
+    opening = Play { market: Market(game.players.size, spares), turn_began: tx.now }
+    hand_out_values(edit db.values, id, game.players, opening.market.holders.size, @drawn)
     db.games.put(id, game)
     turn_mail.post(edit db.outbox, id, game, opening)
     db.plays.insert(id, opening)
@@ -99,20 +109,18 @@ fn hand_out_values(
   edit values: store.Table<(Text, Text), Private<List<Value>>>,
   id: Str,
   players: [Text],
+  object_count: Size,
   drawn: Shuffle,
 ) {
-  require players.size <= max_players
+  require players.size <= max_players and object_count <= max_in_play
   claim every key: (Text, Text) { key.0 == id or values.row(key) == (old values).row(key) }
   claim if players.all_distinct(it => it) {
     every seat, player_id in players {
-      values.row((id, player_id)) == Private(player_id, drawn.values_for(seat, players.size * 2))
+      values.row((id, player_id)) == Private(player_id, drawn.values_for(seat, object_count))
     }
   }
 
   for seat, player_id in players {
-    values.put(
-      (id, player_id),
-      Private(player_id, drawn.values_for(seat, players.size * hand_size)),
-    )
+    values.put((id, player_id), Private(player_id, drawn.values_for(seat, object_count)))
   }
 }

@@ -12,7 +12,12 @@ import ./state { Game }
 
 // Runs the real deal without a server, which is quick enough to do many times. The game's id is
 // "game", and its players and objects are named "0", "1" and so on.
-pub fn dealt_state(players: Size, objects: Size, pace: Pace = :live) -> State {
+pub fn dealt_state(
+  players: Size,
+  objects: Size,
+  pace: Pace = :live,
+  wants_barrow: Bool = true,
+) -> State {
   game = Game {
     title: "Attic",
     host_id: "0",
@@ -20,6 +25,7 @@ pub fn dealt_state(players: Size, objects: Size, pace: Pace = :live) -> State {
     pace,
     objects: List.filled_by(objects, number => ObjectName("{number}")),
     players: List.filled_by(players, number => "{number}"),
+    wants_barrow,
   }
 
   var db = State {}, tx = saved_state.fake_tx("0", Moment.epoch())
@@ -81,7 +87,7 @@ test "after the deal, nobody joins, leaves, edits or deals again" with scenarios
 test "the deal picks the objects, hands them out and seats the players, all at random" {
   games = List.filled_by(1600, _ => game_in(dealt_state(3, 8)))
 
-  // The last two places are those of the objects that sit the game out.
+  // The last two places are those of the barrow's objects.
   for place in 0..8 {
     for object in 0..8 {
       expect 134 <= games.count(game => game.objects[place] == "{object}") <= 266
@@ -96,8 +102,8 @@ test "the deal picks the objects, hands them out and seats the players, all at r
 // Two values that are drawn apart fall in about 360 of their 400 ways in this many deals, or of 380
 // if they're for one object. If one followed from the other, there would be 20.
 test "no value that's dealt says what any other is" {
-  deals = List.filled_by(1000, _ => values_in(dealt_state(3, 6)).flat_map(values => copy values))
-  for one in 0..18 {
+  deals = List.filled_by(1000, _ => values_in(dealt_state(3, 12)).flat_map(values => copy values))
+  for one in 0..36 {
     for other in 0..one {
       expect Set.of(deals.map(values => (values[one], values[other]))).size >= 320
     }
@@ -106,6 +112,7 @@ test "no value that's dealt says what any other is" {
 
 test "every size of table is dealt, with just enough objects or with the most" {
   players = each(2..=8)
-  values = values_in(dealt_state(players, each(players * 2, 40)))
-  expect values.size == players and values.all(own => own.size == players * 2)
+  (objects, wants_barrow, spares) = each((players * 2, true, 0), (40, false, 0), (40, true, 6))
+  values = values_in(dealt_state(players, objects, wants_barrow: wants_barrow))
+  expect values.size == players and values.all(own => own.size == players * 2 + spares)
 }

@@ -13,10 +13,12 @@ export query show(user: User, db: State, id: Text) -> ShownGame {
   // A game is shown to each of its players, and to nobody else, whatever their role.
   claim succeeds == (db.games.row(id) is some(game) and game.players.has(user.id))
 
-  // A player sees who holds what, and every offer with its answer.
+  // A player sees where each object is once it's in play, how many are to come, and every offer
+  // with its answer.
   claim if succeeds and db.plays.row(id) is some(play) {
     result is :dealt(shown)
-      and shown.holders == play.market.holders
+      and shown.holders == play.market.holders[..play.market.in_play()]
+      and shown.to_come == play.market.holders.size - play.market.in_play()
       and shown.offers == play.market.offers
   }
 
@@ -26,7 +28,8 @@ export query show(user: User, db: State, id: Text) -> ShownGame {
       and shown.players.size == game.players.size
       and every seat, player_id in game.players {
         if player_id != user.id or db.plays.row(id)?.market.phase() == :over {
-          shown.players[seat].values == access.true_values(db, id, player_id)
+          shown.players[seat].values
+            == access.true_values(db, id, player_id).map(values => values[..shown.holders.size])
         }
       }
   }
@@ -38,22 +41,24 @@ export query show(user: User, db: State, id: Text) -> ShownGame {
 fn board_for(db: State, user: User, id: Str) -> Board {
   access.Sitting { game, play, seat } = access.sitting(db, user, id)
   market = play.market
+  in_play = market.in_play()
   Board {
     id,
     title: game.title,
-    objects: game.objects[..market.holders.size].map(name => Text(name)),
+    objects: game.objects[..in_play].map(name => Text(name)),
     players: game.players.map(player_id => Player {
       name: player_name(db, game, player_id),
       values: access.shown_values(db, user, id, player_id),
     }),
     my_seat: seat,
-    holders: market.holders,
+    holders: market.holders[..in_play],
+    to_come: market.holders.size - in_play,
     phase: market.phase(),
     turn: market.turn,
     mover: market.mover(),
     offers: market.offers,
     skipped_turns: market.skipped_turns,
-    hunches: List.filled_by(market.holders.size, object => access.own_hunch(db, user, id, object)),
+    hunches: List.filled_by(in_play, object => access.own_hunch(db, user, id, object)),
     rematch: rematch_of(db, game, play),
   }
 }

@@ -7,6 +7,10 @@ import ./main { play }
 
 pub const attic = Setup { title: "Attic", objects: "Spoon\nKite\nLamp\nBicycle\nGlobe\nTeapot" }
 
+pub fn with_objects(count: Size) -> Setup {
+  Setup { ..attic, objects: List.filled_by(count, number => Text("Thing {number}!")).join("\n") }
+}
+
 // Sets up a game, and returns what the host sees once the friends have taken their seats.
 pub fn hosted(host: TestClient, friends: [TestClient] = [], chosen: Setup = attic) -> Lobby {
   id = host.send(Server.hosting.create(chosen))

@@ -12,6 +12,6 @@ export mutation note(user: User, edit db: State, id: Text, object: Size, hunch: 
     fail calls.invalid("The game is over, so it's too late to guess.")
   }
 
-  if object >= market.holders.size { fail calls.invalid("That object isn't in this game.") }
+  if object >= market.in_play() { fail calls.invalid("That object isn't in this game.") }
   db.hunches.put((id, user.id, object), Private(user.id, hunch))
 }

@@ -1,7 +1,9 @@
 // The rules of play. A Market has all that the players know in common, and none of their values.
 import server/store
-import ../share/setup { hand_size, max_players, min_players }
-import ../share/terms { Offer, Outcome, Phase, Status, Swap, Verdict, rounds }
+import ../share/setup { hand_size, max_players, max_spares, min_players }
+import ../share/terms {
+  Offer, Outcome, Phase, Status, Swap, Verdict, arrivals_by, rounds, the_barrow,
+}
 
 pub type SeatCount = Int where min_players <= it <= max_players
 
@@ -22,7 +24,8 @@ pub table Refusal | message: Str {
   offer_closed    | "That offer is no longer open."
 }
 
-// `holders` has the seat that holds each object.
+// `holders` has the seat that holds each object, or `the_barrow`. It ends with any objects that are
+// yet to arrive, so only the first `in_play()` may be shown or named.
 pub type Market {
   pub readonly seats: SeatCount,
   pub readonly holders: List<Size>,
@@ -30,13 +33,20 @@ pub type Market {
   pub readonly offers: List<Offer> = [],
   pub readonly skipped_turns: List<Size> = [],
 }
-  // Everyone holds exactly two objects.
-  claim @holders.size == @seats * 2
+  // Everyone holds exactly two objects, and the barrow has the rest, which are no more than six.
+  claim @seats * 2 <= @holders.size <= @seats * 2 + 6
   claim every seat in 0..@seats { @holders.count(holder => holder == seat) == 2 }
+  claim every holder in @holders { holder < @seats or holder == the_barrow }
+  // Nobody holds an object that's yet to arrive.
+  claim every object, holder in @holders {
+    object < @seats * 2 + due_by(@turn, @seats) or holder == the_barrow
+  }
   // An open offer is between two players who still hold its objects.
   claim every offer in @offers {
     if offer.status is :open {
       offer.swap.proposer != offer.swap.responder
+        and offer.swap.proposer < @seats
+        and offer.swap.responder < @seats
         and @holders.get(offer.swap.given) == offer.swap.proposer
         and @holders.get(offer.swap.wanted) == offer.swap.responder
     }
@@ -64,13 +74,36 @@ pub type Market {
 
 pub Market is store.Row
 
-pub fn Market.new(seats: SeatCount) -> Market {
+// Two objects are due as each of rounds 3, 4 and 5 begins.
+pub spec fn due_by(turn: Int, seats: Int) -> Int {
+  if turn < seats * 2 { 0 } else if turn < seats * 3 { 2 } else if turn < seats * 4 { 4 } else { 6 }
+}
+
+pub fn Market.new(seats: SeatCount, spares: Size = 0) -> Market {
+  require spares <= max_spares
   claim result.seats == seats and result.turn == 0 and result.offers.is_empty()
-  claim every object, holder in result.holders { holder == object / 2 }
+  claim result.holders.size == seats * 2 + spares
+  claim every object, holder in result.holders {
+    holder == if object < seats * 2 { object / 2 } else { the_barrow }
+  }
 
   var holders = List<Size>()
   for seat in 0..seats { holders.grow_by(hand_size, seat) }
+  holders.grow_by(spares, the_barrow)
   Market { seats, holders }
+}
+
+// How many objects have been dealt or have arrived. That follows from the turn alone, so it makes
+// no difference how the last one ended.
+pub fn Market.in_play(self) -> Size {
+  claim result == min(@holders.size, @seats * 2 + due_by(@turn, @seats))
+
+  min(@holders.size, @seats * hand_size + arrivals_by(@turn / @seats + 1))
+}
+
+// Whether a player holds it, which is false of a number that names no object.
+fn Market.is_held(self, object: Size) -> Bool {
+  @holders.get(object) is some(holder) and holder != the_barrow
 }
 
 pub fn Market.phase(self) -> Phase {
@@ -111,6 +144,7 @@ pub fn Market.propose(edit self, swap: Swap, turn: Int) {
       and turn < @seats * 6
       and swap.proposer == turn % @seats
       and swap.responder != swap.proposer
+      and swap.responder < @seats
       and @holders.get(swap.given) == swap.proposer
       and @holders.get(swap.wanted) == swap.responder
       and every offer in old @offers {
@@ -127,7 +161,7 @@ pub fn Market.propose(edit self, swap: Swap, turn: Int) {
   }
 
   @check_turn(swap.proposer, turn)
-  if swap.responder == swap.proposer or max(swap.given, swap.wanted) >= @holders.size {
+  if swap.responder == swap.proposer or not @is_held(swap.given) or not @is_held(swap.wanted) {
     fail Refusal.not_a_swap
   }
 

@@ -2,7 +2,7 @@
 // for the largest game, and the deal uses those that it needs.
 part shuffle_proofs
 
-import ../share/setup { hand_size, max_objects, max_players }
+import ../share/setup { max_in_play, max_objects, max_players }
 import ../share/terms { Value, max_value }
 
 // `price_tags` has a pile of every value for each object. Each player gets another tag from that
@@ -13,7 +13,7 @@ pub type Shuffle {
   price_tags: List<List<Size>>,
 }
   claim is_order(@seat_order, 8) and is_order(@object_order, 40)
-  claim @price_tags.size == 16 and every pile in @price_tags { is_order(pile, 20) }
+  claim @price_tags.size == 22 and every pile in @price_tags { is_order(pile, 20) }
 
 // Whether it has each number below `count` once, and no other.
 pub spec fn is_order(order: [Size], count: Int) -> Bool {
@@ -22,7 +22,7 @@ pub spec fn is_order(order: [Size], count: Int) -> Bool {
 
 pub fn draw() -> Shuffle {
   // Each order and each pile is drawn by itself, so none says anything about another.
-  claim random_order.calls.size == 18
+  claim random_order.calls.size == 24
     and random_order.calls[0].result == result.seat_order
     and random_order.calls[1].result == result.object_order
     and every object, pile in result.price_tags { random_order.calls[2 + object].result == pile }
@@ -30,7 +30,7 @@ pub fn draw() -> Shuffle {
   Shuffle {
     seat_order: random_order(max_players),
     object_order: random_order(max_objects),
-    price_tags: List.filled_by(max_players * hand_size, _ => random_order(max_value)),
+    price_tags: List.filled_by(max_in_play, _ => random_order(max_value)),
   }
 }
 
@@ -75,7 +75,7 @@ pub fn arrange<T: Copy>(items: [T], order: [Size]) -> List<T> {
 }
 
 pub fn Shuffle.values_for(self, seat: Size, object_count: Size) -> List<Value> {
-  require seat < max_players and object_count <= max_players * hand_size
+  require seat < max_players and object_count <= max_in_play
   claim result.size == object_count
     and every object, value in result { value == @price_tags[object][seat] + 1 }
 

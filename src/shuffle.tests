@@ -1,8 +1,8 @@
 test "no two players have the same value for an object" {
   for _ in 0..100 {
     drawn = draw()
-    values = List.filled_by(8, seat => drawn.values_for(seat, 16))
-    for object in 0..16 { expect Set.of(values.map(row => row[object])).size == 8 }
+    values = List.filled_by(8, seat => drawn.values_for(seat, 22))
+    for object in 0..22 { expect Set.of(values.map(row => row[object])).size == 8 }
   }
 }
 

@@ -8,14 +8,14 @@ part of shuffle
 pub fn any_guess_could_be_right(
   drawn: Shuffle,
   players: Size,
+  count: Size,
   seat: Size,
   object: Size,
   guess: Value,
 ) -> ProofOnly<Bool> {
-  require seat < players <= 8 and object < players * 2
+  require seat < players <= 8 and object < count <= 22
   claim result
 
-  count = players * 2
   if any rival in 0..players {
     rival != seat and drawn.values_for(rival, count)[object] == guess
   } {

@@ -17,7 +17,8 @@ pub type UserName = Text
   where not it.is_blank() and it.char_count() <= 100, "Enter a name of up to 100 characters."
 
 // `code` is the invitation, and `players` has their user ids. The deal shuffles `players` into
-// their seats and `objects` into their hands, with any that sit out at the end.
+// their seats, and `objects` into their hands and then the barrow, with any that sit out at the
+// end.
 pub data Game {
   title: Title,
   host_id: Text,
