@@ -1,6 +1,6 @@
 // A game in play as one player may see it, and what can be worked out from that.
 import ./setup { hand_size }
-import ./terms { Hunch, Offer, Phase, Value, rounds }
+import ./terms { BarrowSwap, Hunch, Offer, Phase, Value, rounds }
 
 // `values` has one for each object, and is none while they're hidden from the viewer.
 pub data Player { name: Text, values: List<Value>? }
@@ -21,6 +21,7 @@ pub data Board {
   turn: Size,
   mover: Size?,
   offers: List<Offer>,
+  barrow_swaps: List<BarrowSwap> = [],
   skipped_turns: List<Size>,
   hunches: List<Hunch>,  // the viewer's, for each object
   rematch: OpenRematch? = none,

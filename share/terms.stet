@@ -12,6 +12,7 @@ pub const max_value = 20
 pub const the_barrow = 100
 
 pub const first_arrival_round = 3
+pub const max_barrow_swaps = 3
 
 // How many objects have reached the barrow once this round has begun, if there are that many.
 pub fn arrivals_by(round: Int) -> Size {
@@ -29,7 +30,7 @@ pub data Swap { proposer: Size, given: Size, responder: Size, wanted: Size }
 
 pub type Verdict = better | worse | equal
 
-// `order` is how many swaps were made before this one.
+// `order` is how many swaps were made before this one, including those with the barrow.
 pub data Outcome { order: Size, for_proposer: Verdict, for_responder: Verdict }
 
 // An offer lapses when one of its objects changes hands, and expires if the game ends first.
@@ -40,6 +41,24 @@ pub data Offer { key turn: Size, swap: Swap, status: Status }
 pub fn Swap.involves(self, object: Int) -> Bool { @given == object or @wanted == object }
 
 pub fn Offer.is_open(self) -> Bool { @status is :open }
+
+// The player in `seat` left `given` on the barrow. `order` is counted as an Outcome's is.
+pub data BarrowSwap {
+  key turn: Size,
+  seat: Size,
+  given: Size,
+  taken: Size,
+  order: Size,
+  verdict: Verdict,
+}
+
+pub fn BarrowSwap.terms(self) -> Swap {
+  Swap { proposer: @seat, given: @given, responder: the_barrow, wanted: @taken }
+}
+
+pub fn barrow_swaps_left(made: [BarrowSwap], seat: Int) -> Int {
+  max_barrow_swaps - made.count(swap => swap.seat == seat)
+}
 
 // A player's guess at what an object is worth to them.
 pub table Hunch | label: Str {

@@ -77,6 +77,8 @@ fn set_up_games(name: Str, host: TestClient, friend: TestClient, leaver: TestCli
   party.pass_until(5)
   wait(2m)
   party.clients[0].send(Server.trading.move_on(party.id, 5))
+  party.swap_with_barrow(2, 4)
+  party.pass_until(8)
   _ = party.offer(1, 3)
 
   finished = dealt_to([copy host, copy friend])

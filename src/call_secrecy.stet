@@ -108,6 +108,34 @@ spec fn verdicts(db: State, id: Str, turn: Int) -> (Verdict, Verdict)? {
   (outcome.for_proposer, outcome.for_responder)
 }
 
+// The same goes for the one verdict on a swap with the barrow.
+pub fn barrow_swap_tells_only_the_verdict(
+  worlds: Worlds,
+  user: User,
+  id: Text,
+  turn: Int,
+  given: Size,
+  taken: Size,
+) -> ProofOnly<Bool> fails nothing {
+  claim result
+
+  (first, second) = worlds.run_both(
+    (db, tx) => trading.swap_with_barrow(user, edit db, edit tx, id, turn, given, taken)
+  )
+  proof_only(
+    reply_alike(first, second)
+      and worlds.write_hunches_alike(first.db, second.db)
+      and identical(first.db.outbox, second.db.outbox)
+      and (differ_only_in(worlds.secret, first.db, second.db)
+        or (first.reply is :replied(_)
+          and last_barrow_verdict(first.db, id) != last_barrow_verdict(second.db, id)))
+  )
+}
+
+spec fn last_barrow_verdict(db: State, id: Str) -> Verdict? {
+  (try db.plays.row(id)).market.barrow_swaps.last()?.verdict
+}
+
 pub type TradingCall =
   | propose(given: Size, responder: Size, wanted: Size)
   | pass

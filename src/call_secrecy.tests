@@ -11,7 +11,7 @@ const proved_routes = """
   rematch/play_again rematch/start_another
   seating/invitation seating/sit_down seating/leave
   trading/propose trading/pass trading/accept trading/refuse trading/withdraw trading/is_overdue
-  trading/move_on
+  trading/move_on trading/swap_with_barrow
   """
 
 // These came with the starter, and have nothing to do with games.

@@ -13,13 +13,14 @@ export query show(user: User, db: State, id: Text) -> ShownGame {
   // A game is shown to each of its players, and to nobody else, whatever their role.
   claim succeeds == (db.games.row(id) is some(game) and game.players.has(user.id))
 
-  // A player sees where each object is once it's in play, how many are to come, and every offer
-  // with its answer.
+  // A player sees where each object is once it's in play, how many are to come, every offer with
+  // its answer, and every swap with the barrow.
   claim if succeeds and db.plays.row(id) is some(play) {
     result is :dealt(shown)
       and shown.holders == play.market.holders[..play.market.in_play()]
       and shown.to_come == play.market.holders.size - play.market.in_play()
       and shown.offers == play.market.offers
+      and shown.barrow_swaps == play.market.barrow_swaps
   }
 
   // Each seat has its own player's values, apart from the viewer's before the end.
@@ -57,6 +58,7 @@ fn board_for(db: State, user: User, id: Str) -> Board {
     turn: market.turn,
     mover: market.mover(),
     offers: market.offers,
+    barrow_swaps: market.barrow_swaps,
     skipped_turns: market.skipped_turns,
     hunches: List.filled_by(in_play, object => access.own_hunch(db, user, id, object)),
     rematch: rematch_of(db, game, play),

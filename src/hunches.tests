@@ -94,6 +94,9 @@ test "neither a rival nor an admin can tell that a player has a hunch" with scen
     wait(2m)
     outsiders[0].send(Server.trading.move_on(party.id, 3))
     finished = dealt_to(outsiders)
+    finished.pass_until(4)
+    finished.swap_with_barrow(0, 4)
+    finished.swap_with_barrow(2, 5)
     finished.pass_to_the_end()
     for outsider in outsiders {
       _ = outsider.send(Server.hosting.create(attic))

@@ -34,8 +34,8 @@ claim never uses access.own_hunch except [games.show]
 // Only the deal sees the values before they're saved.
 claim never uses shuffle.Shuffle.values_for except [dealing.Deal.save]
 
-// Only accepting a swap can ask for a verdict.
-claim never uses access.verdict except [trading.accept]
+// Only making a swap can ask for a verdict.
+claim never uses access.verdict except [trading.accept, trading.swap_with_barrow]
 
 fn main() {
   system.private_file_modes()  // so that this machine's other users can't read what it saves

@@ -2,7 +2,8 @@
 import server/store
 import ../share/setup { hand_size, max_players, max_spares, min_players }
 import ../share/terms {
-  Offer, Outcome, Phase, Status, Swap, Verdict, arrivals_by, rounds, the_barrow,
+  BarrowSwap, Offer, Outcome, Phase, Status, Swap, Verdict, arrivals_by, barrow_swaps_left, rounds,
+  the_barrow,
 }
 
 pub type SeatCount = Int where min_players <= it <= max_players
@@ -16,6 +17,8 @@ pub table Refusal | message: Str {
   not_a_swap      | "Offer one of your own objects for one of a rival's."
   changed_hands   | "One of those objects has just changed hands."
   already_offered | "That swap is already on offer."
+  not_on_barrow   | "Swap one of your own objects for one that's on the barrow."
+  no_swaps_left   | "You've used your three swaps with the barrow."
   no_such_offer   | "There's no such offer."
   not_your_answer | "That offer wasn't made to you."
   not_your_offer  | "Only whoever made an offer can withdraw it."
@@ -32,6 +35,7 @@ pub type Market {
   pub readonly turn: Size = 0,
   pub readonly offers: List<Offer> = [],
   pub readonly skipped_turns: List<Size> = [],
+  pub readonly barrow_swaps: List<BarrowSwap> = [],
 }
   // Everyone holds exactly two objects, and the barrow has the rest, which are no more than six.
   claim @seats * 2 <= @holders.size <= @seats * 2 + 6
@@ -51,6 +55,8 @@ pub type Market {
         and @holders.get(offer.swap.wanted) == offer.swap.responder
     }
   }
+  // Nobody swaps with the barrow more than three times.
+  claim every seat in 0..@seats { @barrow_swaps.count(made => made.seat == seat) <= 3 }
   // A game has no more than six rounds.
   claim @turn <= @seats * 6
   // An offer that has closed stays as it is, and so does a finished game.
@@ -66,11 +72,13 @@ pub type Market {
       @offers.get(at) is some(kept) and kept.swap == offer.swap and kept.turn == offer.turn
     }
   }
-  // Only accepting an offer moves an object, and only proposing adds an offer.
-  claim every method except [accept] { @holders == old @holders }
+  // Only accepting an offer or swapping with the barrow moves an object, and only proposing adds an
+  // offer.
+  claim every method except [accept, swap_with_barrow] { @holders == old @holders }
+  claim every method except [swap_with_barrow] { @barrow_swaps == old @barrow_swaps }
   claim every method except [propose] { @offers.size == old @offers.size }
   // Answering or withdrawing an offer doesn't use a turn, or give one back.
-  claim every method except [pass, propose, move_on] { @turn == old @turn }
+  claim every method except [pass, propose, swap_with_barrow, move_on] { @turn == old @turn }
 
 pub Market is store.Row
 
@@ -82,6 +90,7 @@ pub spec fn due_by(turn: Int, seats: Int) -> Int {
 pub fn Market.new(seats: SeatCount, spares: Size = 0) -> Market {
   require spares <= max_spares
   claim result.seats == seats and result.turn == 0 and result.offers.is_empty()
+  claim result.barrow_swaps.is_empty()
   claim result.holders.size == seats * 2 + spares
   claim every object, holder in result.holders {
     holder == if object < seats * 2 { object / 2 } else { the_barrow }
@@ -179,6 +188,70 @@ pub fn Market.propose(edit self, swap: Swap, turn: Int) {
 
   @offers.push(Offer { turn: @turn, swap, status: :open })
   @turn += 1
+}
+
+// On their turn, a player who has done so fewer than three times can swap either object for any
+// that has arrived on the barrow.
+pub spec fn Market.allows_barrow_swap(self, seat: Int, turn: Int, given: Int, taken: Int) -> Bool {
+  turn == @turn
+    and turn < @seats * 6
+    and seat == turn % @seats
+    and @barrow_swaps.count(made => made.seat == seat) < 3
+    and @holders.get(given) == seat
+    and @holders.get(taken) == the_barrow
+    and taken < @seats * 2 + due_by(turn, @seats)
+}
+
+pub fn Market.check_barrow_swap(self, seat: Size, turn: Int, given: Size, taken: Size) {
+  claim succeeds == @allows_barrow_swap(seat, turn, given, taken)
+
+  @check_turn(seat, turn)
+  if barrow_swaps_left(@barrow_swaps, seat) <= 0 { fail Refusal.no_swaps_left }
+  if not @is_held(given) or taken >= @in_play() or @is_held(taken) { fail Refusal.not_on_barrow }
+  if @holders[given] != seat { fail Refusal.changed_hands }
+}
+
+pub fn Market.swap_with_barrow(
+  edit self,
+  seat: Size,
+  turn: Int,
+  given: Size,
+  taken: Size,
+  verdict: Verdict,
+) {
+  claim succeeds == (old self).allows_barrow_swap(seat, turn, given, taken)
+  claim if fails { self == old self }
+
+  // It's recorded and uses up the turn. The two objects change places, and no others move.
+  claim if succeeds {
+    order = (old self).swap_count()
+    @barrow_swaps
+        == old @barrow_swaps + [BarrowSwap { turn: old @turn, seat, given, taken, order, verdict }]
+      and @turn == turn + 1
+      and @holders == (old @holders).with_item_at(given, the_barrow).with_item_at(taken, seat)
+  }
+
+  // Each open offer for or of the object that was given lapses, and the others stay as they were.
+  claim if succeeds {
+    every at, offer in old @offers {
+      if offer.status is :open and (offer.swap.given == given or offer.swap.wanted == given) {
+        @offers[at].status is :lapsed
+      } else {
+        @offers[at] == offer
+      }
+    }
+  }
+
+  @check_barrow_swap(seat, turn, given, taken)
+  swap = BarrowSwap { turn: @turn, seat, given, taken, order: @swap_count(), verdict }
+  @offers = @offers.map(offer => after_swap(offer, swap.terms()))
+  @holders.swap(given, taken)
+  @barrow_swaps.push(swap)
+  @turn += 1
+}
+
+fn Market.swap_count(self) -> Size {
+  @offers.count(offer => offer.status is :accepted(_)) + @barrow_swaps.size
 }
 
 // Goes on without someone who is late. That skips their turn, or ends the last call.
@@ -289,7 +362,7 @@ pub fn Market.accept(
 
   chosen = @find_to_answer(seat, turn)
   swap = copy @offers[chosen].swap
-  order = @offers.count(offer => offer.status is :accepted(_))
+  order = @swap_count()
   @offers = @offers.map(offer => after_swap(offer, swap))
   @offers[chosen].status = :accepted(Outcome { order, for_proposer, for_responder })
   @holders.swap(swap.given, swap.wanted)
@@ -332,4 +405,5 @@ pub spec fn Market.has_only_closed(self, was: Market, turn: Int, status: Status)
     and @turn == was.turn
     and @holders == was.holders
     and @skipped_turns == was.skipped_turns
+    and @barrow_swaps == was.barrow_swaps
 }

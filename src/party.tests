@@ -53,6 +53,12 @@ pub fn Party.swap(self, given: Size, wanted: Size) {
   @clients[@board().holders[wanted]].send(Server.trading.accept(@id, turn))
 }
 
+// Has whoever's turn it is swap with the barrow.
+pub fn Party.swap_with_barrow(self, given: Size, taken: Size) {
+  turn = @board().turn
+  @clients[turn % @clients.size].send(Server.trading.swap_with_barrow(@id, turn, given, taken))
+}
+
 pub fn Party.pass_until(self, end: Int) {
   for turn in @board().turn..end {
     @clients[turn % @clients.size].send(Server.trading.pass(@id, turn))

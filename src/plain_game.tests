@@ -4,15 +4,15 @@ import random { Rng }
 import server/backend { fake_user }
 import server/saved_state
 import ../share/setup { Pace }
-import ../share/terms { Offer, Outcome, Status, Swap, Value, Verdict }
+import ../share/terms { BarrowSwap, Offer, Outcome, Status, Swap, Value, Verdict, the_barrow }
 import ./dealing { dealt_state, game_in, values_in }
 import ./games
 import ./state { State }
 import ./trading
 
-type Kind = propose | pass | accept | refuse | withdraw | move_on
+type Kind = propose | pass | accept | refuse | withdraw | move_on | barrow
 
-// `swap.proposer` is who makes the move. Only a proposal uses the rest of `swap`.
+// `swap.proposer` is who makes the move. Only a proposal or a swap with the barrow uses the rest.
 data Move { kind: Kind, turn: Int, swap: Swap }
 
 // ## The model
@@ -22,9 +22,12 @@ data Model {
   patience: Duration,
   is_by_mail: Bool,
   holders: List<Size>,
+  to_come: Size,
   turn: Size = 0,
   turn_began: Moment = Moment.epoch(),
   offers: List<Offer> = [],
+  barrow_swaps: List<BarrowSwap> = [],
+  swaps_made: Size = 0,
   skipped_turns: List<Size> = [],
   just_mailed: List<Size> = [],
 }
@@ -59,9 +62,17 @@ fn Model.apply(edit self, move: Move, now: Moment) -> Bool {
   } else if move.kind is :propose {
     if not @can_offer(move.swap) { return false }
     @offers.push(Offer { turn: @turn, swap: move.swap, status: :open })
+  } else if move.kind is :barrow {
+    if not @swap_with_barrow(move.swap.proposer, move.swap.given, move.swap.wanted) { return false }
   }
 
   @turn += 1
+  if [3, 4, 5].any(round => @turn == (round - 1) * @values.size) {
+    arriving = min(2, @to_come)
+    @holders.grow_by(arriving, the_barrow)
+    @to_come -= arriving
+  }
+
   @turn_began = now
   if @is_by_mail { @just_mailed = @awaited() }
   true
@@ -78,9 +89,22 @@ fn Model.can_offer(self, swap: Swap) -> Bool {
   Swap { proposer, given, responder, wanted } = swap
   mirrored = Swap { proposer: responder, given: wanted, responder: proposer, wanted: given }
   proposer != responder
+    and responder != the_barrow
     and @holders.get(given) == proposer
     and @holders.get(wanted) == responder
     and not @offers.any(offer => offer.status == :open and [swap, mirrored].has(offer.swap))
+}
+
+fn Model.swap_with_barrow(edit self, seat: Size, given: Size, taken: Size) -> Bool {
+  if @holders.get(given) != seat or @holders.get(taken) != the_barrow { return false }
+  if @barrow_swaps.filter(made => made.seat == seat).size == 3 { return false }
+  verdict = compare(@values[seat][taken], @values[seat][given])
+  @barrow_swaps.push(BarrowSwap { turn: @turn, seat, given, taken, order: @swaps_made, verdict })
+  @swaps_made += 1
+  @holders[given] = the_barrow
+  @holders[taken] = seat
+  @close_all(:lapsed, other => other.given == given or other.wanted == given)
+  true
 }
 
 fn Model.close_offer(edit self, move: Move) -> Bool {
@@ -97,11 +121,12 @@ fn Model.close_offer(edit self, move: Move) -> Bool {
   }
 
   @offers[at].status = :accepted(Outcome {
-    order: @offers.count(offer => offer.status is :accepted(_)),
+    order: @swaps_made,
     for_proposer: compare(@values[proposer][wanted], @values[proposer][given]),
     for_responder: compare(@values[responder][given], @values[responder][wanted]),
   })
 
+  @swaps_made += 1
   @holders[given] = responder
   @holders[wanted] = proposer
   @close_all(:lapsed, other => [given, wanted].any(it => it == other.given or it == other.wanted))
@@ -132,6 +157,7 @@ fn send(edit db: State, move: Move, now: Moment) -> Bool {
     :refuse => trading.refuse(user, edit db, edit tx, "game", turn)
     :withdraw => trading.withdraw(user, edit db, edit tx, "game", turn)
     :move_on => trading.move_on(user, edit db, edit tx, "game", turn)
+    :barrow => trading.swap_with_barrow(user, edit db, edit tx, "game", turn, given, wanted)
   } catch _ {
     return false
   }
@@ -155,12 +181,19 @@ fn expect_same_board(db: State, model: Model, viewer: Size) {
     games.show(fake_user(game_in(db).players[viewer]), db, "game") else panic("it has been dealt")
   expect (shown.my_seat, shown.turn, shown.mover) == (viewer, model.turn, model.mover())
   expect shown.holders == model.holders
+  expect shown.objects == game_in(db).objects[..model.holders.size].map(name => Text(name))
+  expect shown.to_come == model.to_come
   expect shown.offers == model.offers
+  expect shown.barrow_swaps == model.barrow_swaps
   expect shown.skipped_turns == model.skipped_turns
   expect (shown.phase is :over) == model.is_over()
   for seat, player in shown.players {
     is_hidden = seat == viewer and not model.is_over()
-    expect if is_hidden { player.values is none } else { player.values == model.values[seat] }
+    expect if is_hidden {
+      player.values is none
+    } else {
+      player.values == model.values[seat][..model.holders.size]
+    }
   }
 }
 
@@ -169,7 +202,7 @@ fn expect_same_board(db: State, model: Model, viewer: Size) {
 // Each part of the move is usually right, and otherwise anything up to one past its limit.
 fn some_move(edit dice: Rng, model: Model) -> Move {
   (seats, kind) =
-    (model.values.size, Kind.all[dice.weighted([6.0, 1.0, 2.0, 1.0, 1.0, 2.0]) else 0])
+    (model.values.size, Kind.all[dice.weighted([6.0, 1.0, 2.0, 1.0, 1.0, 2.0, 12.0]) else 0])
   var turn: Int = model.turn, seat: Size = model.mover() else 0
   if kind is :accept | :refuse | :withdraw and dice.choice(model.offers) is some(offer) {
     turn = offer.turn
@@ -178,23 +211,35 @@ fn some_move(edit dice: Rng, model: Model) -> Move {
 
   if dice.chance(0.4) { seat = dice.below(seats + 1) }
   if dice.chance(0.2) { turn += dice.between(-seats, seats) }
-  var given = dice.below(2 * seats + 1)
+  objects = model.holders.size + model.to_come
+  var given = dice.below(objects + 1)
   if dice.chance(0.7) { given = model.holders.find(seat) else given }
-  wanted = dice.below(2 * seats + 1)
+  var wanted = dice.below(objects + 1)
+  if kind is :barrow and dice.chance(0.6) { wanted = model.holders.find(the_barrow) else wanted }
   var responder = dice.below(seats + 1)
   if dice.chance(0.8) { responder = model.holders.get(wanted) else responder }
   Move { kind, turn, swap: Swap { proposer: seat, given, responder, wanted } }
 }
 
 type Seats = Int where 2 <= it <= 8
+type Extra = Int where 0 <= it <= 8
 
-test "a whole game agrees with the plain model" (seats: Seats, pace: Pace, seed: u32) {
-  var db = dealt_state(seats, 2 * seats, pace), dice = random.new(seed), now = Moment.epoch()
+test "a whole game agrees with the plain model" (
+  seats: Seats,
+  extra: Extra,
+  wants_barrow: Bool,
+  pace: Pace,
+  seed: u32,
+) {
+  var db = dealt_state(seats, 2 * seats + extra, pace, wants_barrow)
+  var dice = random.new(seed)
+  var now = Moment.epoch()
   var model = Model {
     values: values_in(db),
     patience: if pace is :live { 2m } else { 24h },
     is_by_mail: pace is :relaxed,
     holders: List.filled_by(2 * seats, object => object / 2),
+    to_come: if wants_barrow { min(extra, 6) } else { 0 },
   }
 
   expect take_mail(edit db).sorted() == if model.is_by_mail { model.awaited() } else { [] }

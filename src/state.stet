@@ -8,7 +8,7 @@ import server/private_rows { Private }
 import server/saved_state
 import server/store
 import ../share/setup { ObjectName, Pace, Title, max_objects, max_players }
-import ../share/terms { Hunch, Offer, Swap, Value }
+import ../share/terms { Hunch, Offer, Swap, Value, the_barrow }
 import ./market { Market }
 import ./roles { Role }
 
@@ -181,10 +181,16 @@ pub State is saved_state.Stored {
     proved require kept_offers
 
     kept_swaps = tx.keeps_rule(
-      "a swap takes one player's offer and the other's consent",
+      "a swap takes one player's offer and the other's consent, unless it's with the barrow",
       swaps_take_two(before, after, tx.user_id),
     )
     proved require kept_swaps
+
+    kept_barrow = tx.keeps_rule(
+      "the barrow only changes by a player's own swap, which uses their turn and one of their three",
+      barrow_swaps_are_counted(before, after, tx.user_id),
+    )
+    proved require kept_barrow
 
     kept_results = tx.keeps_rule("a finished game never changes", results_are_final(before, after))
     proved require kept_results

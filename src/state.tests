@@ -231,6 +231,40 @@ test "a swap takes one player's offer and the other's consent" {
   expect ruling("ann", Market(2), forced).starts_with("a swap takes")
 }
 
+// It's Ann's turn in round 3, and the barrow has objects 4 and 5.
+fn with_barrow() -> Market {
+  market_after(Market(2, spares: 2), (edit it) => {
+    for turn in 0..4 { it.pass(turn % 2, turn) }
+  })
+}
+
+fn after_barrow_swap(start: Market, given: Size, taken: Size) -> Market {
+  market_after(
+    start,
+    (edit it) => it.swap_with_barrow(it.holders[given], it.turn, given, taken, :equal),
+  )
+}
+
+test "only a player themselves swaps with the barrow, even once their time is up" {
+  (was, now) = (with_barrow(), after_barrow_swap(with_barrow(), 0, 4))
+  expect ruling("ann", was, now) == "allowed"
+  expect ruling("bo", was, now, 1h).starts_with("the barrow")
+}
+
+test "a swap with the barrow is never struck from the count" {
+  there = market_after(after_barrow_swap(with_barrow(), 0, 4), (edit it) => it.pass(1, 5))
+  back = after_barrow_swap(there, 4, 0)
+  forgotten = market_after(with_barrow(), (edit it) => {
+    for turn in 4..8 { it.pass(turn % 2, turn) }
+  })
+
+  expect ruling("bo", back, forgotten).starts_with("the barrow")
+}
+
+test "nothing is added to the barrow or taken off it without a swap" {
+  expect ruling("ann", Market(2, spares: 2), Market(2, spares: each(1, 3))) != "allowed"
+}
+
 test "nobody changes someone else's hunches" {
   user = each("ann", "bo")
   expect is_allowed(user, db => db.hunches.put(("dealt", "bo", 0), Private("bo", Hunch.junk)))

@@ -137,7 +137,7 @@ inline fn offers_are_respected(before: State, after: State, user_id: Str, time: 
 }
 
 // A new offer has to be the user's own, and uses their turn. An object only moves by an offer that
-// was made to them.
+// was made to them, or by a swap with the barrow, which the next rule is about.
 inline fn swaps_take_two(before: State, after: State, user_id: Str) -> Bool {
   after.plays.all_changes(before.plays, (id, old_play, new_play) => {
     (some(was), some(now)) = (old_play, new_play) else return true
@@ -155,6 +155,39 @@ inline fn swaps_take_two(before: State, after: State, user_id: Str) -> Bool {
         and now.market.holders.get(offer.swap.given) == seat
     })
 
-    is_own_offer and is_agreed
+    is_own_offer and (is_agreed or now.market.barrow_swaps.size > was.market.barrow_swaps.size)
+  })
+}
+
+inline fn barrow_swaps_are_counted(before: State, after: State, user_id: Str) -> Bool {
+  after.plays.all_changes(before.plays, (id, old_play, new_play) => {
+    (some(Play { market: was, .. }), some(Play { market: now, .. })) =
+      (old_play, new_play) else return true
+    if now.barrow_swaps == was.barrow_swaps {
+      return now.holders.size == was.holders.size and every object, holder in was.holders {
+        (holder == the_barrow) == (now.holders[object] == the_barrow)
+      }
+    }
+
+    game = before.games.get(id) else return false
+    made = now.barrow_swaps.last() else return false
+    now.barrow_swaps[..now.barrow_swaps.size - 1] == was.barrow_swaps
+      and was.barrow_swaps.count(earlier => earlier.seat == made.seat) < 3
+      and game.players.get(made.seat) == user_id
+      and made.seat == was.turn % was.seats
+      and now.turn > was.turn
+      and was.holders.get(made.given) == made.seat
+      and was.holders.get(made.taken) == the_barrow
+      and now.holders.size == was.holders.size
+      and every object, holder in was.holders {
+        now.holders[object]
+          == if object == made.given {
+            the_barrow
+          } else if object == made.taken {
+            made.seat
+          } else {
+            holder
+          }
+      }
   })
 }

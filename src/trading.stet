@@ -27,6 +27,43 @@ export mutation pass(user: User, edit db: State, edit tx: Tx, id: Text, turn: In
   make_move(edit db, user, tx.now, id, (edit market, seat) => market.pass(seat, turn))
 }
 
+export mutation swap_with_barrow(
+  user: User,
+  edit db: State,
+  edit tx: Tx,
+  id: Text,
+  turn: Int,
+  given: Size,
+  taken: Size,
+) {
+  // The swap is saved as it was asked for, and its verdict follows from the player's own values.
+  claim if succeeds {
+    db.plays.row(id) is some(saved)
+      and saved.market.barrow_swaps.last() is some(made)
+      and db.games.row(id)?.players.get(made.seat) == user.id
+      and (made.turn, made.given, made.taken) == (turn, given, taken)
+      and access.is_true_verdict(old db, id, user.id, given, taken, made.verdict)
+  }
+
+  // No value is looked at until the swap is sure to be made, so that no refusal can depend on one.
+  claim before access.verdict {
+    (old db).games.row(id) is some(seated)
+      and (old db).plays.row(id) is some(was)
+      and seated.players.find(user.id) is some(place)
+      and was.market.allows_barrow_swap(place, turn, given, taken)
+  }
+
+  access.Sitting { play, seat: own_seat, .. } = access.sitting(db, user, id)
+  play.market.check_barrow_swap(own_seat, turn, given, taken) catch refusal {
+    fail calls.invalid(refusal.message)
+  }
+
+  verdict = access.verdict(db, id, user.id, given, taken)
+  make_move(edit db, user, tx.now, id, (edit market, seat) => {
+    market.swap_with_barrow(seat, turn, given, taken, verdict)
+  })
+}
+
 export mutation accept(user: User, edit db: State, edit tx: Tx, id: Text, turn: Int) {
   // The verdict that's saved for each trader follows from their own values for the two objects.
   claim if succeeds {
