@@ -1,16 +1,23 @@
 // Scenes run the real main on a simulated network, disk and clock. party.tests has helpers.
 import server/scenarios
 import ./account { joined }  // so that stet eval has it
+import ./stacked_deal { stacked_random }
 
-// Starts the server and runs a scene. Put any settings that the server needs here, as in "LIMIT=5".
-pub fn play(scene: fn()) {
-  settings: [Str] = [
+// Starts the server and runs a scene.
+pub fn play(scene: fn()) { scenarios.run(main, settings: scene_settings(), scene) }
+
+// The same, but the server's random numbers give the deal in stacked_deal.tests.
+pub fn play_stacked(scene: fn()) {
+  scenarios.run(() => with Random = stacked_random() { main() }, settings: scene_settings(), scene)
+}
+
+// Put any settings that the server needs here, as in "LIMIT=5".
+fn scene_settings() -> List<Text> {
+  [
     "ADMIN_EMAIL=admin@example.com",
     "ADMIN_PASSWORD=a-password",
     "SMTP={scenarios.mail_relay_address("smtp")}",
     "MAIL_FROM=app@example.com",
     "SITE_URL=https://app.example",
   ]
-
-  scenarios.run(main, settings: settings, scene)
 }
