@@ -117,7 +117,7 @@ fn wording(notice: Notice, site_url: Href) -> (Text, Text) {
   (news, task) = if notice.is_last_call {
     ("It's the last call", "answer the offers that were made to you")
   } else {
-    ("It's your turn", "make an offer or pass")
+    ("It's your turn", "take your turn")
   }
 
   subject: Text = "{news} in “{one_line(notice.title)}”"

@@ -102,7 +102,7 @@ test "a mail has the game's name, the deadline and a link, and nothing else" wit
     expect newest(since).body.lines() == [
       "It's your turn in “Attic”.",
       "",
-      "You have a day, until 09:00 UTC on Tuesday 2 March, to make an offer or pass.",
+      "You have a day, until 09:00 UTC on Tuesday 2 March, to take your turn.",
       "",
       "https://app.example/games/{party.id}",
     ]
