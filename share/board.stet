@@ -1,6 +1,6 @@
 // A game in play as one player may see it, and what can be worked out from that.
 import ./setup { hand_size }
-import ./terms { BarrowSwap, Hunch, Offer, Phase, Value, rounds }
+import ./terms { BarrowSwap, Hunch, Offer, Phase, Value, first_arrival_round, rounds, the_barrow }
 
 // `values` has one for each object, and is none while they're hidden from the viewer.
 pub data Player { name: Text, values: List<Value>? }
@@ -45,6 +45,11 @@ pub fn Board.round(self) -> Int { min(@turn / @players.size + 1, rounds) }
 pub fn Board.progress(self) -> Text {
   if @phase is :last_call { "Last call" } else { "Round {@round()} of {rounds}" }
 }
+
+pub fn Board.has_barrow(self) -> Bool { @to_come > 0 or @holders.has(the_barrow) }
+
+// The round in which the next objects reach the barrow, if any are to come.
+pub fn Board.next_arrival_round(self) -> Int { max(@round() + 1, first_arrival_round) }
 
 pub fn Board.is_my_turn(self) -> Bool { @mover == @my_seat }
 

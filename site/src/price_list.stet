@@ -3,7 +3,7 @@ import fields
 import locale
 import extra/data_table { Column, Query }
 import ../../share/board { Board }
-import ../../share/terms { hunch_legend, max_value }
+import ../../share/terms { hunch_legend, max_value, the_barrow }
 import ./hunch_views { HunchMark, HunchPicker }
 import ./pictures { Named }
 
@@ -43,6 +43,7 @@ pub view PriceList(game: Board) {
           <Price game={game} seat={seat} object={line.object}/>
         } else {
           <Named name={line.name}/>
+          if game.holders[line.object] == the_barrow { <small class="on-barrow">"On the barrow"</small> }
         }
       }
     </data_table.Table>

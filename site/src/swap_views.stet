@@ -1,6 +1,6 @@
 // How a swap is shown, whether it's planned, on offer or past.
 import ../../share/board { Board }
-import ../../share/terms { Swap, Verdict }
+import ../../share/terms { Swap, Verdict, the_barrow }
 import ./clues { foresee, trades_by }
 import ./pictures { Named }
 import ./wording { signed }
@@ -15,7 +15,9 @@ pub view SwapLine(game: Board, swap: Swap) {
 pub view Gains(game: Board, swap: Swap) {
   <p class="gains">
     <Gain game={game} seat={swap.proposer} given={swap.given} received={swap.wanted}/>
-    <Gain game={game} seat={swap.responder} given={swap.wanted} received={swap.given}/>
+    if swap.responder != the_barrow {
+      <Gain game={game} seat={swap.responder} given={swap.wanted} received={swap.given}/>
+    }
   </p>
 }
 

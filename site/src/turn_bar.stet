@@ -1,6 +1,6 @@
 // Says whose turn it is, and has the buttons for taking one.
 import ../../share/board { Board }
-import ../../share/terms { Swap }
+import ../../share/terms { Swap, barrow_swaps_left, the_barrow }
 import ../../src/trading
 import ./stalls { Picks }
 import ./swap_views { Gains, SwapLine }
@@ -19,9 +19,15 @@ pub view TurnBar(game: Board, edit picks: Picks) {
 
 view MyTurn(game: Board, edit picks: Picks, is_overdue: Bool) {
   live planned = @picks.swap(game)
+  live wants_barrow_object = @picks.wanted_from(game) == the_barrow
 
-  fn propose(swap: Swap) {
-    await Server.trading.propose(game.id, game.turn, swap.given, swap.responder, swap.wanted)
+  fn send(swap: Swap) {
+    if swap.responder == the_barrow {
+      await Server.trading.swap_with_barrow(game.id, game.turn, swap.given, swap.wanted)
+    } else {
+      await Server.trading.propose(game.id, game.turn, swap.given, swap.responder, swap.wanted)
+    }
+
     @picks = Picks {}
   }
 
@@ -30,6 +36,8 @@ view MyTurn(game: Board, edit picks: Picks, is_overdue: Bool) {
     if @planned is some(swap) {
       <SwapLine game={game} swap={swap}/>
       <Gains game={game} swap={swap}/>
+    } else if game.holders.has(the_barrow) and barrow_swaps_left(game.barrow_swaps, game.my_seat) > 0 {
+      <p>"Pick one of your objects, and one of a rival's or the barrow's."</p>
     } else {
       <p>"Pick one of your objects and one of a rival's."</p>
     }
@@ -41,9 +49,9 @@ view MyTurn(game: Board, edit picks: Picks, is_overdue: Bool) {
     <button
       class="primary"
       disabled={@planned is none}
-      on.click={if @planned is some(swap) { await propose(swap) }}
+      on.click={if @planned is some(swap) { await send(swap) }}
     >
-      "Offer this swap"
+      if @wants_barrow_object { "Swap with the barrow" } else { "Offer this swap" }
     </button>
     <button
       on.click={

@@ -1,0 +1,89 @@
+// The barrow on the page, in the deal that stacked_deal.tests describes.
+import test_tabs { css }
+import server/scenarios { wait }
+import ../share/setup { Setup }
+import ./hosting { with_objects }
+import ./main { play, play_stacked }
+import ./party { party_of_three }
+import ./stacked_deal { globe, lamp, object_names, spoon, stacked_party }
+
+with scenarios
+
+test "the board says how many objects are to come, and shows each as it arrives" with test_tabs {
+  play_stacked(() => {
+    party = stacked_party()
+    (tab, names) = (party.tab(0), object_names.words().list().map(name => Text(name)))
+    for (turn, arrived, notice) in [
+      (0, 0, "6 objects are to come, from round 3."),
+      (5, 0, "6 objects are to come, from round 3."),
+      (6, 2, "4 objects are to come, from round 4."),
+      (9, 4, "2 objects are to come, from round 5."),
+      (12, 6, ""),
+      (15, 6, ""),
+    ] {
+      party.pass_until(turn)
+      wait(2s)
+      expect tab.texts(css(".to-come")).join("") == notice
+      expect tab.texts(css(".barrow .tile-name")) == names[6..6 + arrived]
+      expect tab.count(css(".price-list .named")) == 6 + arrived
+      expect names[6 + arrived..].all(name => not tab.screen().contains(name))
+    }
+  })
+}
+
+test "with the box unticked or nothing spare, the board has no barrow" with test_tabs {
+  play(() => {
+    party = party_of_three(each(with_objects(6), Setup { ..with_objects(16), wants_barrow: false }))
+    party.pass_until(each(0, 12))
+    expect not party.tab(0).screen().lower_ascii().contains("barrow")
+  })
+}
+
+test "a player picks from the barrow as from a stall, and everyone sees what's left"
+    with test_tabs {
+  play_stacked(() => {
+    party = stacked_party()
+    party.pass_until(6)
+    (anns, bos) = (party.tab(0), party.tab(1))
+    expect anns.texts(css("tr:has(.on-barrow) .price")) == ["6", "19", "17", "1"]
+    anns.click(css(".tile-name", text: "Globe"))
+    expect anns.is_disabled("Swap with the barrow")
+    anns.click(css(".tile-name", text: "Bicycle"))
+    anns.click(css(".tile-name", text: "Spoon"))
+    expect anns.is_enabled("Offer this swap") and not anns.is_visible("Swap with the barrow")
+    anns.click(css(".tile-name", text: "Globe"))
+    expect anns.texts(css(".turn-bar .badge")) == ["You ?"]
+      and not anns.is_visible("Offer this swap")
+    anns.set_network(
+      each(:ok, :lost_reply(1), :repeat(5s)),
+      only: "/_calls/trading/swap_with_barrow",
+    )
+    anns.click("Swap with the barrow")
+
+    wait(45s)
+    expect anns.texts(css(".mine .tile-name")) == ["Kite", "Globe"] and anns.is_visible("Bo's turn")
+    expect anns.texts(css(".swaps-left .badge")) == ["You: 2", "Bo: 3", "Cy: 3"]
+    expect bos.texts(css(".swaps-left .badge")) == ["Ann: 2", "You: 3", "Cy: 3"]
+    expect bos.texts(css(".barrow .tile-name")) == ["Spoon", "Lamp"]
+    expect bos.texts(css("tr:has(.on-barrow) .named")) == ["Lamp", "Spoon"]
+  })
+}
+
+test "the page shows why a fourth swap is refused, and an offer can still be made" with test_tabs {
+  play_stacked(() => {
+    party = stacked_party()
+    for (turn, given, taken) in [(6, spoon, globe), (9, globe, lamp), (12, lamp, spoon)] {
+      party.pass_until(turn)
+      party.swap_with_barrow(given, taken)
+    }
+
+    party.pass_until(15)
+    tab = party.tab(0)
+    for name in ["Spoon", "Globe"] { tab.click(css(".tile-name", text: name)) }
+    tab.click("Swap with the barrow")
+    expect tab.is_visible("You've used your three swaps with the barrow.")
+    tab.click(css(".tile-name", text: "Bicycle"))
+    tab.click("Offer this swap")
+    expect party.board().offers.size == 1
+  })
+}
