@@ -1,6 +1,8 @@
 // A game in play as one player may see it, and what can be worked out from that.
 import ./setup { hand_size }
-import ./terms { BarrowSwap, Hunch, Offer, Phase, Value, first_arrival_round, rounds, the_barrow }
+import ./terms {
+  BarrowSwap, Hunch, Offer, Phase, Value, arrivals_by, first_arrival_round, rounds, the_barrow,
+}
 
 // `values` has one for each object, and is none while they're hidden from the viewer.
 pub data Player { name: Text, values: List<Value>? }
@@ -47,6 +49,14 @@ pub fn Board.progress(self) -> Text {
 }
 
 pub fn Board.has_barrow(self) -> Bool { @to_come > 0 or @holders.has(the_barrow) }
+
+// The objects that reached the barrow as this round began.
+pub fn Board.arrivals_in(self, round: Int) -> List<Size> {
+  dealt = @players.size * hand_size
+  List<Size>
+    .filled_by(@objects.size, object => object)
+    .filter(object => arrivals_by(round - 1) <= object - dealt < arrivals_by(round))
+}
 
 // The round in which the next objects reach the barrow, if any are to come.
 pub fn Board.next_arrival_round(self) -> Int { max(@round() + 1, first_arrival_round) }

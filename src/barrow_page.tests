@@ -5,7 +5,8 @@ import ../share/setup { Setup }
 import ./hosting { with_objects }
 import ./main { play, play_stacked }
 import ./party { party_of_three }
-import ./stacked_deal { globe, lamp, object_names, spoon, stacked_party }
+import ./stacked_deal { bicycle, globe, kite, lamp, object_names, spoon, stacked_party }
+import ./trading
 
 with scenarios
 
@@ -85,5 +86,74 @@ test "the page shows why a fourth swap is refused, and an offer can still be mad
     tab.click(css(".tile-name", text: "Bicycle"))
     tab.click("Offer this swap")
     expect party.board().offers.size == 1
+  })
+}
+
+test "a player hears their verdict, and is reminded of it, while rivals see the gain"
+    with test_tabs {
+  play_stacked(() => {
+    party = stacked_party()
+    party.pass_until(6)
+    (anns, bos) = (party.tab(0), party.tab(1))
+    expect anns.texts(css(".ledger :is(h3, .deed)"))[..4]
+      == ["Round 3", "Lamp arrived on the barrow", "Globe arrived on the barrow", "Round 2"]
+    party.swap_with_barrow(spoon, globe)
+    wait(2s)
+    expect anns.texts(css(".toast")) == ["Better! Globe is worth more to you than Spoon. ×"]
+    expect anns.texts(css(".verdict > *")) == ["Spoon → Globe", "better"]
+    expect anns.texts(css(".ledger .badge")) == ["You: better"]
+    expect bos.texts(css(".ledger .badge")) == ["Ann +11"]
+      and bos.count(css(".toast, .verdict")) == 0
+
+    party.pass_until(9)
+    wait(2s)
+    anns.reload()
+    for name in ["Globe", "Spoon"] { anns.click(css(".tile-name", text: name)) }
+    expect anns.texts(css(".turn-bar .badge")) == ["You: worse"] and anns.count(css(".toast")) == 0
+    expect bos.texts(css(".ledger :is(h3, .deed, .swap-line)"))[..11] == [
+      "Round 4", "Radio arrived on the barrow", "Drum arrived on the barrow",
+      "Round 3", "Cy passed", "You passed", "Ann swapped with the barrow", "Spoon for Globe",
+      "Lamp arrived on the barrow", "Globe arrived on the barrow",
+      "Round 2",
+    ]
+  })
+}
+
+test "the results have each chain in the order of its swaps, and mark a hunch about an arrival"
+    with test_tabs {
+  play_stacked(() => {
+    party = stacked_party()
+    party.pass_until(4)
+    offered = party.offer(bicycle, kite)
+    party.pass_until(6)
+    party.swap_with_barrow(spoon, globe)
+    party.clients[0].send(Server.trading.accept(party.id, offered))
+    party.pass_until(9)
+    party.swap_with_barrow(bicycle, lamp)
+    tab = party.tab(0)
+    tab.type("Your hunch about Globe", "treasure")
+    party.pass_to_the_end()
+    wait(2s)
+
+    // Bo has Kite 12 and Umbrella 14, and Cy has Teapot 16 and Candle 8.
+    expect tab.texts(css(".standings h2")) == ["Bo", "Cy", "You"]
+    expect tab.texts(css(".final-score > *"))
+      == ["+7 by trading", "26", "±0 by trading", "24", "+6 by trading", "19"]
+    expect tab.texts(css(".standings > li:last-child .journey li > span"))
+      == ["Spoon 4", "Globe 15", "Kite 9", "Bicycle 18", "Lamp 4"]
+    expect tab.is_visible("You got 1 of 1 hunch right.") and tab.count(css(".on-barrow")) == 6
+
+    tab.click("Play again")
+    expect tab.count(css(".heap li")) == 16
+    tab.click("Edit")
+    expect tab.is_checked("Bring in spare objects on a barrow")
+  })
+}
+
+test "the rules on the page explain the barrow" with test_tabs {
+  play_stacked(() => {
+    tab = stacked_party().tab(0)
+    tab.click("How to play")
+    expect tab.is_visible("If there's a barrow, you can swap with it three times.")
   })
 }

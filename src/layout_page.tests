@@ -36,7 +36,7 @@ test "each screen fits the window, with the longest names that are allowed" with
   set_time_limit(2m)
   play(() => {
     clients = ["Ann", "Bob", "Cyd"].map(name => joined(name, "W".repeat(96)))
-    objects = List.filled_by(6, at => "{at}{"W".repeat(39)}").join("\n")
+    objects = List.filled_by(12, at => "{at.zero_pad(2)}{"W".repeat(38)}").join("\n")
     chosen = Setup { title: "W".repeat(60), objects }
     (lobby, playing, finished) = (
       hosted(clients[0], clients[1..], chosen),
@@ -45,6 +45,11 @@ test "each screen fits the window, with the longest names that are allowed" with
     )
     for party in [playing, finished] { party.swap(0, 2) }
     _ = (playing.offer(0, 4), playing.offer(5, 1))
+    for party in [playing, finished] {
+      party.pass_until(12)
+      party.swap_with_barrow(2, 11)
+    }
+
     finished.pass_to_the_end()
     _ = clients[1].send(Server.rematch.play_again(finished.id))
 
@@ -59,7 +64,7 @@ test "each screen fits the window, with the longest names that are allowed" with
     ] {
       tab.visit(address)
       expect not tab.overflows_horizontally(
-        css("html, .card, .offer, .ledger, .turn-bar, .badge, .fanfare")
+        css("html, .card, .offer, .ledger, .turn-bar, .badge, .fanfare, .barrow")
       )
     }
   })

@@ -1,5 +1,5 @@
-// A deal that's known beforehand, for scenes that run in `play_stacked`. Ann, Bo and Cy play in that
-// order, and the objects are dealt as they're listed.
+// A deal that's known beforehand, for scenes that run in `play_stacked`. Ann, Bo and Cy play in
+// that order, and the objects are dealt as they're listed.
 import ../share/setup { Pace, Setup }
 import ./account { joined }
 import ./party { Party, dealt_to }
@@ -16,10 +16,23 @@ pub const lamp = 7
 pub const object_names = "Spoon Kite Bicycle Umbrella Teapot Candle Globe Lamp Drum Radio Anchor Cactus Mirror Crown Feather Magnet"
 
 // What each of the first eight is worth to Ann, Bo and Cy. Any other is worth 1, 2 and 3.
-const prices = [[4, 10, 7], [9, 12, 2], [18, 5, 11], [1, 14, 6], [13, 3, 16], [7, 20, 8], [15, 6, 19], [4, 17, 1]]
+const prices = [
+  [4, 10, 7],
+  [9, 12, 2],
+  [18, 5, 11],
+  [1, 14, 6],
+  [13, 3, 16],
+  [7, 20, 8],
+  [15, 6, 19],
+  [4, 17, 1],
+]
 
 pub fn stacked_party(pace: Pace = :live) -> Party {
-  dealt_to(["Ann", "Bo", "Cy"].map(name => joined(name)), Setup { title: "Attic", objects: object_names.replace(" ", "\n"), pace })
+  dealt_to(["Ann", "Bo", "Cy"].map(name => joined(name)), Setup {
+    title: "Attic",
+    objects: object_names.replace(" ", "\n"),
+    pace,
+  })
 }
 
 // Each pick is the number that the shuffle passes to `Random.below`, and the answer that it gets.

@@ -1,12 +1,23 @@
 // A player's trades, and what they can be sure of from the verdicts.
-import ../../share/terms { Offer, Swap, Verdict }
+import ../../share/terms { BarrowSwap, Offer, Swap, Verdict }
 
 // A swap that was made, from one trader's side.
 pub data Trade { key order: Size, given: Size, received: Size, verdict: Verdict }
 
 // In the order in which they were made, which needn't be that of the offers.
-pub fn trades_by(offers: [Offer], seat: Size) -> List<Trade> {
-  offers.filter_map(offer => trade_in(offer, seat)).sorted_by(trade => trade.order)
+pub fn trades_by(offers: [Offer], barrow_swaps: [BarrowSwap], seat: Size) -> List<Trade> {
+  (
+    offers.filter_map(offer => trade_in(offer, seat)) + barrow_trades_by(barrow_swaps, seat)
+  ).sorted_by(trade => trade.order)
+}
+
+pub fn barrow_trades_by(barrow_swaps: [BarrowSwap], seat: Size) -> List<Trade> {
+  barrow_swaps.filter(made => made.seat == seat).map(made => Trade {
+    order: made.order,
+    given: made.given,
+    received: made.taken,
+    verdict: made.verdict,
+  })
 }
 
 pub fn trade_in(offer: Offer, seat: Size) -> Trade? {

@@ -46,11 +46,11 @@ test "a player's trades are from their own side, in the order in which they were
       status: :accepted(Outcome { order: 0, for_proposer: :equal, for_responder: :worse }),
     },
   ]
-  expect trades_by(offers, 0) == [
+  expect trades_by(offers, [], 0) == [
     Trade { order: 0, given: 1, received: 3, verdict: :worse },
     Trade { order: 1, given: 0, received: 2, verdict: :better },
   ]
-  expect trades_by(offers, 2).is_empty()
+  expect trades_by(offers, [], 2).is_empty()
 }
 
 test "an object that comes back in the other hand joins that hand's journey" {

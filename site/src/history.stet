@@ -1,6 +1,8 @@
-// Every turn so far, newest first. What people offer and refuse is a player's main clue.
+// Every turn and arrival so far, newest first. What people offer and refuse is a player's main
+// clue.
 import ../../share/board { Board }
 import ../../share/terms { Offer, Status }
+import ./pictures { Named }
 import ./swap_views { Gains, SwapLine }
 
 pub view History(game: Board) {
@@ -10,19 +12,35 @@ pub view History(game: Board) {
       <p class="muted">"Every offer will be noted here, with its answer."</p>
     }
     <div class="ledger" tabindex="0" role="group" aria-label="Past turns">
-      for turn in reverse 0..game.turn {
-        if turn == game.turn - 1 or (turn + 1) % game.players.size == 0 {
-          <h3>"Round {turn / game.players.size + 1}"</h3>
-        }
-        if game.offers.first_where(offer => offer.turn == turn) is some(offer) {
-          <OfferEntry game={game} offer={offer}/>
-        } else {
-          deed = if game.skipped_turns.has(Size(turn)) { "ran out of time" } else { "passed" }
-          <div class="entry"><p class="deed">"{game.who(turn % game.players.size)} {deed}"</p></div>
-        }
-      }
+      for round in reverse 1..=game.round() { <RoundEntries game={game} round={round}/> }
     </div>
   </section>
+}
+
+view RoundEntries(game: Board, round: Int) {
+  live first_turn = (round - 1) * game.players.size
+  live arrivals = game.arrivals_in(round)
+
+  if @first_turn < game.turn or not @arrivals.is_empty() { <h3>"Round {round}"</h3> }
+  for turn in reverse @first_turn..min(game.turn, round * game.players.size) {
+    if game.offers.first_where(offer => offer.turn == turn) is some(offer) {
+      <OfferEntry game={game} offer={offer}/>
+    } else if game.barrow_swaps.first_where(made => made.turn == turn) is some(made) {
+      <div class="entry">
+        <p class="deed">"{game.who(made.seat)} swapped with the barrow"</p>
+        <SwapLine game={game} swap={made.terms()}/>
+        <Gains game={game} swap={made.terms()}/>
+      </div>
+    } else {
+      deed = if game.skipped_turns.has(Size(turn)) { "ran out of time" } else { "passed" }
+      <div class="entry"><p class="deed">"{game.who(turn % game.players.size)} {deed}"</p></div>
+    }
+  }
+  for object in reverse @arrivals {
+    <div class="entry">
+      <p class="deed"><Named name={game.objects[object]}/>" arrived on the barrow"</p>
+    </div>
+  }
 }
 
 view OfferEntry(game: Board, offer: Offer) {

@@ -15,6 +15,10 @@ pub view HowToPlay() {
       "Answer offers whenever you like, but one lapses if either object changes hands."
     </li>
     <li>
+      <strong>"If there's a barrow, you can swap with it three times."</strong>
+      "Up to two spare objects arrive on it in each of rounds 3, 4 and 5. A swap with it needs nobody's consent, but uses your turn, and what you leave is anyone's to take. What's on it at the end scores for nobody."
+    </li>
+    <li>
       <strong>"After a swap you hear only better, worse or equal."</strong>
       "After six rounds all is revealed, and whoever values their own pair most wins."
     </li>

@@ -43,7 +43,9 @@ pub view PriceList(game: Board) {
           <Price game={game} seat={seat} object={line.object}/>
         } else {
           <Named name={line.name}/>
-          if game.holders[line.object] == the_barrow { <small class="on-barrow">"On the barrow"</small> }
+          if game.holders[line.object] == the_barrow {
+            <small class="on-barrow">"On the barrow"</small>
+          }
         }
       }
     </data_table.Table>

@@ -86,7 +86,7 @@ view StandingRow(game: Board, standing: Standing) {
 
 view Journey(game: Board, seat: Size, start: Size) {
   <ol class="journey">
-    for step, object in journey(trades_by(game.offers, seat), start) key step {
+    for step, object in journey(trades_by(game.offers, game.barrow_swaps, seat), start) key step {
       <li>
         <span><Named name={game.objects[object]}/>" {figure(game.value(seat, object))}"</span>
       </li>

@@ -1,4 +1,5 @@
-// Each player's stall, in the order of play, with the two objects that they hold, and then the barrow.
+// Each player's stall, in the order of play, with the two objects that they hold, and then the
+// barrow.
 import avatar { Avatar }
 import ../../share/board { Board }
 import ../../share/terms { Swap, barrow_swaps_left, the_barrow }

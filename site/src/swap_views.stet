@@ -26,7 +26,8 @@ view Gain(game: Board, seat: Size, given: Size, received: Size) {
     <span class="badge" class.success={gain > 0} class.danger={gain < 0}>
       <span><bdi>{game.who(seat)}</bdi>" {signed(gain)}"</span>
     </span>
-  } else if foresee(trades_by(game.offers, seat), given, received) is some(verdict) {
+  } else if foresee(trades_by(game.offers, game.barrow_swaps, seat), given, received)
+      is some(verdict) {
     <VerdictBadge verdict={verdict} prefix="You: "/>
   } else {
     <span class="badge unknown">"You ?"</span>

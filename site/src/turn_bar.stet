@@ -36,7 +36,8 @@ view MyTurn(game: Board, edit picks: Picks, is_overdue: Bool) {
     if @planned is some(swap) {
       <SwapLine game={game} swap={swap}/>
       <Gains game={game} swap={swap}/>
-    } else if game.holders.has(the_barrow) and barrow_swaps_left(game.barrow_swaps, game.my_seat) > 0 {
+    } else if game.holders.has(the_barrow)
+        and barrow_swaps_left(game.barrow_swaps, game.my_seat) > 0 {
       <p>"Pick one of your objects, and one of a rival's or the barrow's."</p>
     } else {
       <p>"Pick one of your objects and one of a rival's."</p>

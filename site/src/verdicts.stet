@@ -1,13 +1,13 @@
-// A player's own verdicts, and the notices that tell them what has become of an offer.
+// A player's own verdicts, and the notices that tell them those and what has become of an offer.
 import widgets/toasts
 import ../../share/board { Board }
 import ../../share/terms { Offer }
-import ./clues { trade_in, trades_by }
+import ./clues { Trade, barrow_trades_by, trade_in, trades_by }
 import ./pictures { Named }
 import ./swap_views { VerdictBadge }
 
 pub view Verdicts(game: Board) {
-  live newest_first = trades_by(game.offers, game.my_seat).reversed()
+  live newest_first = trades_by(game.offers, game.barrow_swaps, game.my_seat).reversed()
 
   <section class="card stack verdicts">
     <h2>"Your verdicts"</h2>
@@ -40,23 +40,37 @@ pub view Notices(game: Board) {
 
     @announced = @closed
   }
+
+  live barrow_trades = barrow_trades_by(game.barrow_swaps, game.my_seat)
+  var announced_trades = copy @barrow_trades
+
+  task announce_barrow_trades {
+    restart on @barrow_trades
+
+    for trade in @barrow_trades {
+      if not @announced_trades.has(trade) { toasts.show(verdict_notice(game, trade), duration: 8s) }
+    }
+
+    @announced_trades = @barrow_trades
+  }
 }
 
 fn notice(game: Board, offer: Offer) -> Text? {
-  if trade_in(offer, game.my_seat) is some(trade) {
-    (given, received) = (game.objects[trade.given], game.objects[trade.received])
-    return match trade.verdict {
-      :better => "Better! {received} is worth more to you than {given}."
-      :worse => "Worse. {received} is worth less to you than {given}."
-      :equal => "Equal. {received} is worth as much to you as {given}."
-    }
-  }
-
+  if trade_in(offer, game.my_seat) is some(trade) { return verdict_notice(game, trade) }
   if offer.swap.proposer != game.my_seat { return none }
   wanted = game.objects[offer.swap.wanted]
   match offer.status {
     :refused => "{game.who(offer.swap.responder)} refused your offer for {wanted}."
     :lapsed => "Your offer for {wanted} has lapsed."
     else => none
+  }
+}
+
+fn verdict_notice(game: Board, trade: Trade) -> Text {
+  (given, received) = (game.objects[trade.given], game.objects[trade.received])
+  match trade.verdict {
+    :better => "Better! {received} is worth more to you than {given}."
+    :worse => "Worse. {received} is worth less to you than {given}."
+    :equal => "Equal. {received} is worth as much to you as {given}."
   }
 }
