@@ -58,7 +58,7 @@
 .score { color: var(--muted-foreground); white-space: nowrap }
 .score strong { color: var(--foreground); font-size: 1.15rem }
 
-.barrow { grid-column: 1 / -1; grid-template: none / repeat(auto-fill, minmax(5.5rem, 1fr)); border-style: dashed; border-width: 2px }
+.barrow { grid-template: none / repeat(auto-fill, minmax(5.5rem, 1fr)); border-style: dashed; border-width: 2px }
 .barrow > header, .swaps-left { grid-column: 1 / -1; flex-wrap: wrap }
 .barrow h2 { flex: auto }
 .barrow .tile { min-height: 0; padding-block: .6rem }

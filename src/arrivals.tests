@@ -1,4 +1,5 @@
 // Spare objects reaching the barrow, and being kept secret until they do.
+import test_tabs { css }
 import server/scenarios { wait }
 import ../share/setup { Setup }
 import ../share/terms { the_barrow }
@@ -93,7 +94,7 @@ test "an object on the barrow can have a hunch, but an offer can't name it" {
   })
 }
 
-test "eight players have 22 objects from round 5, and value none of them alike" {
+test "eight players have 22 objects from round 5, and value none of them alike" with test_tabs {
   set_time_limit(2m)
   play(() => {
     party = dealt_to(List.filled_by(8, number => joined("player{number}")), with_objects(40))
@@ -101,6 +102,7 @@ test "eight players have 22 objects from round 5, and value none of them alike" 
     expect party.board().objects.size == 20
     party.pass_until(32)
     expect Set.of(party.board().objects).size == 22
+    expect party.tab(0).count(css(".price-list .named")) == 22
     values = List.filled_by(8, seat => party.values(seat))
     for object in 0..22 { expect Set.of(values.map(row => row[object])).size == 8 }
   })

@@ -40,12 +40,12 @@ pub view Stalls(game: Board, edit picks: Picks) {
         }
       </li>
     }
-    if game.has_barrow() { <Barrow game={game} picks={edit @picks}/> }
   </ul>
+  if game.has_barrow() { <Barrow game={game} picks={edit @picks}/> }
 }
 
 view Barrow(game: Board, edit picks: Picks) {
-  <li class="stall barrow">
+  <section class="stall barrow">
     <header>
       <h2>"The barrow"</h2>
       if game.to_come > 0 { <p class="muted to-come">{still_to_come(game)}</p> }
@@ -61,7 +61,7 @@ view Barrow(game: Board, edit picks: Picks) {
         </span>
       }
     </p>
-  </li>
+  </section>
 }
 
 fn still_to_come(game: Board) -> Text {
