@@ -90,7 +90,7 @@ pub fn shown_values(db: State, user: User, id: Str, player_id: Str) -> List<Valu
   }
 
   // Nobody is shown a value for an object that's yet to arrive.
-  claim if result is some(shown) { shown.size == db.plays.row(id)?.market.in_play() }
+  claim result is none or result == values_in_play(db, id, player_id)
 
   (game, play) = (try db.games.get(id), try db.plays.get(id))
   if not is_player(user, game) { return none }
@@ -111,6 +111,11 @@ pub fn verdict(db: State, id: Str, player_id: Str, given: Size, received: Size) 
 pub spec fn true_values(db: State, id: Str, player_id: Str) -> List<Value>? {
   stored = try db.values.row((id, player_id))
   stored.read(private_rows.read_as(player_id))
+}
+
+pub spec fn values_in_play(db: State, id: Str, player_id: Str) -> List<Value>? {
+  (values, play) = (try true_values(db, id, player_id), try db.plays.row(id))
+  if play.market.in_play() <= values.size { values[..play.market.in_play()] } else { none }
 }
 
 pub spec fn is_true_verdict(

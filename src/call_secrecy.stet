@@ -11,7 +11,7 @@ import ./hunches
 import ./rematch { Rematch }
 import ./seating
 import ./secrecy { Answer, answer }
-import ./state { State }
+import ./state { NoticeKey, State }
 import ./trading
 
 pub type Secret = values | hunches
@@ -125,11 +125,15 @@ pub fn barrow_swap_tells_only_the_verdict(
   proof_only(
     reply_alike(first, second)
       and worlds.write_hunches_alike(first.db, second.db)
-      and identical(first.db.outbox, second.db.outbox)
+      and mail_alike(first.db, second.db)
       and (differ_only_in(worlds.secret, first.db, second.db)
         or (first.reply is :replied(_)
           and last_barrow_verdict(first.db, id) != last_barrow_verdict(second.db, id)))
   )
+}
+
+spec fn mail_alike(first: State, second: State) -> Bool {
+  every key: NoticeKey { first.outbox.row(key) == second.outbox.row(key) }
 }
 
 spec fn last_barrow_verdict(db: State, id: Str) -> Verdict? {

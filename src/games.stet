@@ -29,8 +29,7 @@ export query show(user: User, db: State, id: Text) -> ShownGame {
       and shown.players.size == game.players.size
       and every seat, player_id in game.players {
         if player_id != user.id or db.plays.row(id)?.market.phase() == :over {
-          shown.players[seat].values
-            == access.true_values(db, id, player_id).map(values => values[..shown.holders.size])
+          shown.players[seat].values == access.values_in_play(db, id, player_id)
         }
       }
   }

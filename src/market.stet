@@ -75,8 +75,15 @@ pub type Market {
   // Only accepting an offer or swapping with the barrow moves an object, and only proposing adds an
   // offer.
   claim every method except [accept, swap_with_barrow] { @holders == old @holders }
-  claim every method except [swap_with_barrow] { @barrow_swaps == old @barrow_swaps }
   claim every method except [propose] { @offers.size == old @offers.size }
+  // Nothing goes on or off the barrow but by a swap that's counted.
+  claim every method except [swap_with_barrow] {
+    @barrow_swaps == old @barrow_swaps
+      and @holders.size == old @holders.size
+      and every object, holder in old @holders {
+        (holder == the_barrow) == (@holders[object] == the_barrow)
+      }
+  }
   // Answering or withdrawing an offer doesn't use a turn, or give one back.
   claim every method except [pass, propose, swap_with_barrow, move_on] { @turn == old @turn }
 

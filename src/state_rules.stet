@@ -163,31 +163,25 @@ inline fn barrow_swaps_are_counted(before: State, after: State, user_id: Str) ->
   after.plays.all_changes(before.plays, (id, old_play, new_play) => {
     (some(Play { market: was, .. }), some(Play { market: now, .. })) =
       (old_play, new_play) else return true
-    if now.barrow_swaps == was.barrow_swaps {
-      return now.holders.size == was.holders.size and every object, holder in was.holders {
+    if now.holders.size != was.holders.size { return false }
+    made = now.barrow_swaps.get(was.barrow_swaps.size)
+      else return now.barrow_swaps == was.barrow_swaps and every object, holder in was.holders {
         (holder == the_barrow) == (now.holders[object] == the_barrow)
       }
-    }
 
     game = before.games.get(id) else return false
-    made = now.barrow_swaps.last() else return false
-    now.barrow_swaps[..now.barrow_swaps.size - 1] == was.barrow_swaps
-      and was.barrow_swaps.count(earlier => earlier.seat == made.seat) < 3
-      and game.players.get(made.seat) == user_id
-      and made.seat == was.turn % was.seats
+    seat = game.players.find(user_id) else return false
+    now.barrow_swaps == was.barrow_swaps + [made]
+      and made.seat == seat
+      and was.barrow_swaps.count(earlier => earlier.seat == seat) < 3
+      and seat == was.turn % was.seats
       and now.turn > was.turn
-      and was.holders.get(made.given) == made.seat
+      and was.holders.get(made.given) == seat
       and was.holders.get(made.taken) == the_barrow
-      and now.holders.size == was.holders.size
+      and now.holders[made.given] == the_barrow
+      and now.holders[made.taken] == seat
       and every object, holder in was.holders {
-        now.holders[object]
-          == if object == made.given {
-            the_barrow
-          } else if object == made.taken {
-            made.seat
-          } else {
-            holder
-          }
+        object == made.given or object == made.taken or now.holders[object] == holder
       }
   })
 }

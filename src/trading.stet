@@ -1,10 +1,10 @@
 // The moves of the game. The seat always comes from who is signed in, and never from the page.
 import calls
 import server/backend { Now, Tx, User }
-import ../share/terms { Offer, Swap }
+import ../share/terms { Offer, Swap, the_barrow }
 import ./access
 import ./market { Market, Refusal }
-import ./state { State }
+import ./state { Play, State }
 import ./turn_mail
 
 // The swap names its responder, so an offer can't go to someone who has only just got the object.
@@ -36,14 +36,23 @@ export mutation swap_with_barrow(
   given: Size,
   taken: Size,
 ) {
-  // The swap is saved as it was asked for, and its verdict follows from the player's own values.
+  // The swap is made and recorded as it was asked for, and its verdict follows from the player's
+  // own values.
   claim if succeeds {
-    db.plays.row(id) is some(saved)
-      and saved.market.barrow_swaps.last() is some(made)
-      and db.games.row(id)?.players.get(made.seat) == user.id
+    (old db).plays.row(id) is some(Play { market: was, .. })
+      and db.plays.row(id) is some(Play { market: now, .. })
+      and now.barrow_swaps.get(was.barrow_swaps.size) is some(made)
+      and now.barrow_swaps == was.barrow_swaps + [made]
+      and (old db).games.row(id)?.players.find(user.id) == made.seat
       and (made.turn, made.given, made.taken) == (turn, given, taken)
+      and was.allows_barrow_swap(made.seat, turn, given, taken)
+      and now.turn == turn + 1
+      and now.holders == was.holders.with_item_at(given, the_barrow).with_item_at(taken, made.seat)
       and access.is_true_verdict(old db, id, user.id, given, taken, made.verdict)
   }
+
+  // No other game is touched.
+  claim db.plays.differs_only_at((old db).plays, id)
 
   // No value is looked at until the swap is sure to be made, so that no refusal can depend on one.
   claim before access.verdict {

@@ -27,6 +27,9 @@ pub fn post(edit outbox: Outbox, id: Str, game: Game, play: Play) {
       outbox.row(key) is some(notice)
         and notice.game_id == id
         and notice.player_id == game.players[key.2]
+        and notice.title == game.title
+        and notice.is_last_call == (play.market.turn == play.market.seats * 6)
+        and notice.began == play.turn_began
     } else {
       outbox.row(key) == (old outbox).row(key)
     }
