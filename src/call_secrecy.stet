@@ -1,6 +1,7 @@
-// The proofs that no move, or other call about a game, gives away a value or a hunch. Nothing calls
-// them. Each makes one call in two worlds whose secrets differ, and claims that it gets the same
-// reply or refusal, and saves the same things. secrecy.stet has the query that does show secrets.
+// The proofs that no move, or other call about a game, gives away a value, a hunch or which
+// objects are to come. Nothing calls them. Each makes one call in two worlds whose secrets differ,
+// and claims that it gets the same reply or refusal, and saves the same things. secrecy.stet has
+// the query that does show secrets.
 import calls { Edit }
 import server/backend { Tx, User }
 import ../share/setup { Setup }
@@ -11,19 +12,30 @@ import ./hunches
 import ./rematch { Rematch }
 import ./seating
 import ./secrecy { Answer, answer }
-import ./state { NoticeKey, State }
+import ./state { Game, NoticeKey, State }
 import ./trading
 
-pub type Secret = values | hunches
+pub type Secret = values | hunches | objects(id: Text)
 
-// The first world is `db`. The second is the same, but has `other`'s table for that secret.
+// The first world is `db`. The second is the same, but has `other`'s table for that secret, or its
+// objects for one game that's being played.
 pub data Worlds { db: State, tx: Tx, secret: Secret, other: State }
+  where is_still_secret(db, secret)
+
+// A finished game has nothing to come, and its rematch gets its objects.
+fn is_still_secret(db: State, secret: Secret) -> Bool {
+  :objects(id) = secret else return true
+  db.plays.get(id) is some(play) and play.market.phase() is not :over
+}
 
 fn with_secrets_of(other: State, secret: Secret, db: State) -> State {
   var mixed = copy db
   match secret {
     :values => mixed.values = copy other.values
     :hunches => mixed.hunches = copy other.hunches
+    :objects(id) => if db.games.get(id) is some(game) and other.games.get(id) is some(others) {
+      mixed.games.put(id, Game { ..game, objects: others.objects })
+    }
   }
 
   mixed
@@ -53,8 +65,17 @@ spec fn reply_alike<T, E>(first: Run<T, E>, second: Run<T, E>) -> Bool {
   identical(first.reply, second.reply) and identical(first.tx, second.tx)
 }
 
+// For objects this leaves out the one game's row, which `State.rules` lets no call change.
 spec fn differ_only_in(secret: Secret, first: State, second: State) -> Bool {
-  identical(with_secrets_of(second, secret, first), second)
+  :objects(id) = secret else return identical(with_secrets_of(second, secret, first), second)
+  State { names, games, plays, values, hunches: noted, starts, outbox: _ } = first
+  identical(names, second.names)
+    and identical(plays, second.plays)
+    and identical(values, second.values)
+    and identical(noted, second.hunches)
+    and identical(starts, second.starts)
+    and mail_alike(first, second)
+    and every key: Text { key == id or games.row(key) == second.games.row(key) }
 }
 
 // The secret's own table starts out different, so `differ_only_in` can't see what a call puts
@@ -96,7 +117,7 @@ pub fn accepting_tells_only_the_verdicts(
   proof_only(
     reply_alike(first, second)
       and worlds.write_hunches_alike(first.db, second.db)
-      and identical(first.db.outbox, second.db.outbox)
+      and mail_alike(first.db, second.db)
       and (differ_only_in(worlds.secret, first.db, second.db)
         or verdicts(first.db, id, turn) != verdicts(second.db, id, turn))
   )
@@ -228,7 +249,8 @@ pub fn rematch_ignores_secrets(worlds: Worlds, user: User, change: Rematch) -> P
   worlds.agree_on((db, tx) => change.save(user, edit db, edit tx))
 }
 
-// The deal has the new values in its hands, so here those differ between the two runs as well.
+// The deal has the new values and the order of the objects in its hands, so here those differ
+// between the two runs as well.
 pub fn dealing_ignores_secrets(
   worlds: Worlds,
   user: User,
@@ -237,7 +259,6 @@ pub fn dealing_ignores_secrets(
 ) -> ProofOnly<Bool> fails nothing {
   proved require identical(one.seen, other.seen)
   proved require one.drawn.seat_order == other.drawn.seat_order
-    and one.drawn.object_order == other.drawn.object_order
   claim result
 
   first = run(copy worlds.db, copy worlds.tx, (db, tx) => one.save(user, edit db, edit tx))
@@ -249,6 +270,8 @@ pub fn dealing_ignores_secrets(
   proof_only(
     reply_alike(first, second)
       and worlds.write_hunches_alike(first.db, second.db)
-      and differ_only_in(worlds.secret, with_secrets_of(second.db, :values, first.db), second.db)
+      and mail_alike(first.db, second.db)
+      and (one.drawn.object_order != other.drawn.object_order
+        or differ_only_in(worlds.secret, with_secrets_of(second.db, :values, first.db), second.db))
   )
 }
