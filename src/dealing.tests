@@ -3,7 +3,7 @@ import server/backend { fake_user }
 import server/private_rows
 import server/saved_state
 import server/scenarios
-import ../share/setup { ObjectName, Pace }
+import ../share/setup { ObjectName, Pace, Setup }
 import ./account { joined }
 import ./hosting { attic, hosted }
 import ./main { play }
@@ -115,4 +115,27 @@ test "every size of table is dealt, with just enough objects or with the most" {
   (objects, wants_barrow, spares) = each((players * 2, true, 0), (40, false, 0), (40, true, 6))
   values = values_in(dealt_state(players, objects, wants_barrow: wants_barrow))
   expect values.size == players and values.all(own => own.size == players * 2 + spares)
+}
+
+// A row that was saved before there were barrows is read with the defaults that this one has.
+test "a game from before the barrow has the box unticked, and only gets one if its host ticks it" {
+  var db = State {}, tx = saved_state.fake_tx("0", Moment.epoch())
+  db.games.put("game", Game {
+    title: "Attic",
+    host_id: "0",
+    code: "CODE",
+    pace: :live,
+    objects: List.filled_by(16, number => ObjectName("{number}")),
+    players: ["0", "1"],
+  })
+
+  (host, is_ticked) = (fake_user("0"), each(true, false))
+  shown = hosting.current_setup(host, db, "game")
+  expect not shown.wants_barrow
+  if is_ticked {
+    _ = hosting.update(host, edit db, "game", Edit.of(shown, Setup { ..shown, wants_barrow: true }))
+  }
+
+  deal(host, Seen.of(lobby_for(db, host, "game", game_in(db)))).value.save(host, edit db, edit tx)
+  expect db.plays.get("game")?.market.holders.size == if is_ticked { 10 } else { 4 }
 }

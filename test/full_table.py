@@ -1,9 +1,10 @@
 #!/usr/bin/env python3
 """Plays the largest game on the built server, and checks it against a plain model.
 
-Eight players make an offer on each of the 48 turns, and answer about half of them at once. The
-server starts with no data, and prints the codes and the turns that it would mail. The host then
-sends 60 requests for new games at once.
+Eight players make an offer on each of the 48 turns, and answer about half of them at once. In a
+second game they each use all three swaps with the barrow too, and send each one five times at once.
+The server starts with no data, and prints the codes and the turns that it would mail. The host
+then sends 60 requests for new games at once.
 """
 import http.cookiejar
 import json
@@ -21,6 +22,7 @@ from concurrent.futures import ThreadPoolExecutor
 from pathlib import Path
 
 SEATS = 8
+BARROW = 100
 THINGS = [f"Thing {number}".ljust(40, "!") for number in range(40)]
 MAILED_CODE = re.compile(r"mail: +(\w+-\w+-\w+)\n")
 
@@ -72,20 +74,59 @@ def in_a_word(gain):
     return "better" if gain > 0 else "worse" if gain < 0 else "equal"
 
 
-def play(game, seated, log):
+def play(game, seated, log, barrow_rounds):
     dice = random.Random(1)
-    values = [seated[seat - 1].board(game)["players"][seat]["values"] for seat in range(SEATS)]
-    assert all(len(set(prices)) == SEATS for prices in zip(*values))
+    values = []
     assert set(seated[0].board(game)["objects"]) != set(THINGS[: 2 * SEATS]), "the deal didn't pick at random"
     holders = [thing // 2 for thing in range(2 * SEATS)]
     open_offers = {}
+
+    def begin_round(number):
+        if number in (3, 4, 5):
+            holders.extend([BARROW, BARROW])
+        shown = [seated[seat - 1].board(game)["players"][seat]["values"] for seat in range(SEATS)]
+        assert all(len(prices) == len(holders) for prices in shown)
+        assert all(new[: len(old)] == old for new, old in zip(shown, values))
+        assert all(len(set(prices)) == SEATS for prices in zip(*shown))
+        values[:] = shown
+
+    def close_offers(*moved):
+        for other, things in list(open_offers.items()):
+            if set(moved) & set(things):
+                del open_offers[other]
+
+    def check_board(board):
+        assert board["holders"] == holders
+        assert [offer["turn"] for offer in board["offers"] if offer["status"] == "open"] == list(open_offers)
+
+    def swap_with_barrow(turn):
+        seat = turn % SEATS
+        given, taken = (
+            dice.choice([thing for thing, holder in enumerate(holders) if holder == place])
+            for place in (seat, BARROW)
+        )
+
+        def is_made(_):
+            try:
+                seated[seat].call("trading/swap_with_barrow", id=game, turn=turn, given=given, taken=taken)
+                return True
+            except urllib.error.HTTPError as refusal:
+                assert "That turn is already over." in json.dumps(json.load(refusal))
+                return False
+
+        with ThreadPoolExecutor(5) as pool:
+            assert sum(pool.map(is_made, range(5))) == 1
+        holders[given], holders[taken] = BARROW, seat
+        close_offers(given)
+        made = seated[seat].board(game)["barrow_swaps"][-1]
+        assert made["verdict"] == in_a_word(values[seat][taken] - values[seat][given])
 
     def propose(turn):
         seat = turn % SEATS
         given, wanted = dice.choice([
             (mine, theirs)
             for mine, holder in enumerate(holders) if holder == seat
-            for theirs, rival in enumerate(holders) if rival != seat
+            for theirs, rival in enumerate(holders) if rival not in (seat, BARROW)
             if {mine, theirs} not in map(set, open_offers.values())
         ])
         assert "values" not in seated[seat].board(game)["players"][seat]
@@ -99,27 +140,33 @@ def play(game, seated, log):
         proposer, responder = holders[given], holders[wanted]
         seated[responder].call("trading/accept", id=game, turn=turn)
         holders[given], holders[wanted] = responder, proposer
-        for other, things in list(open_offers.items()):
-            if given in things or wanted in things:
-                del open_offers[other]
+        close_offers(given, wanted)
 
         board = seated[proposer].board(game)
-        outcome = board["offers"][turn]["status"]["accepted"]
+        outcome = next(offer for offer in board["offers"] if offer["turn"] == turn)["status"]["accepted"]
         assert outcome["for_proposer"] == in_a_word(values[proposer][wanted] - values[proposer][given])
         assert outcome["for_responder"] == in_a_word(values[responder][given] - values[responder][wanted])
-        assert board["holders"] == holders
-        assert [offer["turn"] for offer in board["offers"] if offer["status"] == "open"] == list(open_offers)
+        check_board(board)
 
+    begin_round(1)
     for turn in range(6 * SEATS):
-        propose(turn)
-        if dice.random() < 0.5:
+        number = turn // SEATS + 1
+        if number in barrow_rounds:
+            swap_with_barrow(turn)
+        else:
+            propose(turn)
+        if (turn + 1) % SEATS == 0 and number < 6:
+            begin_round(number + 1)
+        check_board(seated[0].board(game))
+        if turn == 6 * SEATS - 1:
+            awaited = {holders[wanted] for _, wanted in open_offers.values()}
+        if open_offers and dice.random() < 0.5:
             accept(dice.choice(list(open_offers)))
-    awaited = {holders[wanted] for _, wanted in open_offers.values()}
     while open_offers:
         accept(dice.choice(list(open_offers)))
 
     board = seated[0].board(game)
-    assert board["phase"] == "over"
+    assert board["phase"] == "over" and len(board["objects"]) == 22
     assert [player["values"] for player in board["players"]] == values
 
     assert eventually(lambda: log.read_text().count(f"/games/{game}") == 6 * SEATS + len(awaited))
@@ -134,7 +181,7 @@ def flood(host):
             return False
 
     with ThreadPoolExecutor(10) as pool:
-        assert sum(pool.map(is_started, range(60))) == 29
+        assert sum(pool.map(is_started, range(60))) == 28
 
 
 def is_listening(port):
@@ -152,7 +199,8 @@ def main():
         try:
             eventually(lambda: is_listening(port))
             players = [Player(port, log, f"player{number}") for number in range(SEATS)]
-            play(*deal(players), log)
+            play(*deal(players), log, barrow_rounds=())
+            play(*deal(players), log, barrow_rounds=(3, 4, 5))
             flood(players[0])
         except BaseException:
             print(log.read_text()[-2000:])
