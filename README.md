@@ -1,6 +1,6 @@
 # From Spoon to Bicycle
 
-A barter game for two to eight friends, in which you see what every object is worth to your rivals, but not to you. The host types a collection and shares a link, and everyone is dealt two objects. You take turns offering swaps, and after each you hear only better, worse or equal. After six rounds your values are revealed, and the best pair wins. Along the way you get a ledger of every offer, reminders of what your verdicts already settle, and private hunches that are marked at the end. At a day a turn, you're mailed when it's yours. NOTES.md has the rules in full.
+A barter game for two to eight friends, in which you see what every object is worth to your rivals, but not to you. The host types a collection and shares a link, and everyone is dealt two objects. You take turns offering swaps, and after each you hear only better, worse or equal. From round 3, spare objects arrive on a barrow, which each player can swap with three times. After six rounds your values are revealed, and the best pair wins. Along the way you get a ledger of every offer, reminders of what your verdicts already settle, and private hunches that are marked at the end. At a day a turn, you're mailed when it's yours. NOTES.md has the rules in full.
 
     stet run --watch    # serves it at http://127.0.0.1:8081, and prints the mail that it would send
     stet prove --thorough && stet test --thorough --scripts
@@ -11,19 +11,22 @@ Start reading at src/market.stet, which has the rules of play. src/state.stet ha
 
 ## What's proved
 **Secrets** (src/secrecy.stet, src/call_secrecy.stet and src/games.stet)
-- A game is shown to its players and nobody else, with every offer, who holds what, and your rivals' true values. That the right names go with those, and that it says whose turn it is, is only tested.
+- A game is shown to its players and nobody else, with every offer and barrow swap, who holds what, and your rivals' true values for the objects in play. That the right names go with those, and that it says whose turn it is, is only tested.
 - What you're shown of it is the same whatever anyone else's hunches are, and until the end, whatever your own values are. Each entry in your list of games is made from that alone. Which games are listed, and in what order, is only tested.
-- Every other call about a game, such as a move, gets the same reply or refusal whatever anyone's values and hunches are. It saves the same things too, apart from the two verdicts on an accepted swap. A test fails when a route is added, as a reminder to prove that one too.
-- The verdict that's saved for each trader is the exact comparison of their own two values.
+- Until an object arrives on the barrow, what anyone is shown is the same whichever it is and whatever it's worth. No other call's reply, refusal or mail depends on that either, including the deal's.
+- Every other call about a game, such as a move, gets the same reply or refusal whatever anyone's values and hunches are. It saves the same things too, unless it makes a swap whose verdicts differ. A test fails when a route is added, as a reminder to prove that one too.
+- The verdict that's saved for each trader, in either kind of swap, is the exact comparison of their own two values.
 - What a call leaves to be mailed, and to whom, is the same whatever anyone's values, hunches and verdicts are. The compiler checks that the code that sends it reads no game. The few lines that pass it from the outbox to that code are only tested.
 
 **The deal** (src/shuffle.stet, src/shuffle_proofs.stet and src/dealing.stet)
-- The seats, the objects and each object's values are shuffled separately, and dealt just as they were drawn. No player or object is lost or doubled, and no two players value an object alike.
+- The seats, the objects and each object's values are shuffled separately, and dealt just as they were drawn. No player or object is lost or doubled, and no two players value an object alike. That includes the barrow's objects, which are the next six in that order, or as many as are spare, and none if the box is unticked.
 - Your rivals' values don't give yours away. Any guess that no rival has for that object is right in another shuffle, in which every other value is the same.
 - A shuffle makes one random pick for each item, and different picks never give the same order. That every order is therefore equally likely is a counting argument that the prover doesn't make, so the spread of real deals is tested too.
 
 **Play** (src/market.stet, share/standings.stet, and `State.rules`, which is proved of every mutation and also checked on each save)
-- Everyone always holds exactly two objects. Those move only when a player accepts an offer that was made to them, and nobody makes an offer in another's name.
+- Everyone always holds exactly two objects, and every other object in play is on the barrow. They move only when a player accepts an offer that was made to them, or swaps with the barrow. Nobody makes an offer in another's name.
+- Two objects arrive as each of rounds 3, 4 and 5 begins, while they last. None can be taken before that, and no open offer names one that's on the barrow.
+- Nothing goes on or off the barrow but by a player's own swap, on their turn, which uses that turn and moves just those two objects. Each is counted, and nobody makes more than three, whatever the route.
 - An offer keeps the terms that it was saved with. Only its responder accepts or refuses it, and only its proposer withdraws it.
 - An open offer lapses when either of its objects changes hands, and other swaps leave it open. One that has closed never reopens.
 - Only a game's players move, and there are no more than six rounds. Each turn gets its full two minutes or day before anyone else can use it up, and so does the last call before its offers expire.
@@ -41,10 +44,11 @@ Start reading at src/market.stet, which has the rules of play. src/state.stet ha
 The proofs take Stet's store, sign-in and random numbers on trust. They say nothing of how long a reply takes, or of a call that panics. Those about secrets leave out the routes for accounts, though the compiler checks that those never open a private row.
 
 ## What's only tested
-- Whole games of 2 to 8 players against a plain model, with wrong moves, waits that end a millisecond early and who is mailed (src/plain_game.tests), and the largest game on the built server.
-- That a fair request to host, join, deal or note a hunch is accepted. What an invitation shows, that removing a player changes it, and that its link does what its code does.
-- Which rematch is offered, that it has the finished game's collection, and that players who press "Play again" together share a table.
+- Whole games of 2 to 8 players, with and without a barrow, against a plain model, with wrong moves, waits that end a millisecond early and who is mailed (src/plain_game.tests), and the largest game on the built server.
+- That a fair request to host, join, deal or note a hunch is accepted, and that the host's choice of a barrow is saved. What an invitation shows, that removing a player changes it, and that its link does what its code does.
+- Which rematch is offered, that it has the finished game's collection and choice of a barrow, and that players who press "Play again" together share a table.
 - That a move goes through while mail is down or isn't set up, and that its mail follows.
+- The words of each refusal, and that an object that's yet to arrive gets the same one as no object at all.
 - That visitors are kept out, and who may look after accounts.
 - That no two players or objects in a game have names that read alike.
 - All that the page shows, including long names and those that run right to left.
