@@ -45,7 +45,7 @@ pub view Stalls(game: Board, edit picks: Picks) {
 }
 
 view Barrow(game: Board, edit picks: Picks) {
-  <section class="stall barrow">
+  <div class="stall barrow">
     <header>
       <h2>"The barrow"</h2>
       if game.to_come > 0 { <p class="muted to-come">{still_to_come(game)}</p> }
@@ -61,7 +61,7 @@ view Barrow(game: Board, edit picks: Picks) {
         </span>
       }
     </p>
-  </section>
+  </div>
 }
 
 fn still_to_come(game: Board) -> Text {
