@@ -51,6 +51,10 @@ export mutation leave(user: User, edit db: State, id: Text) {
 }
 
 pub fn unseat(edit game: Game, player_id: Str) {
+  // The host keeps their seat, and nobody ends up with two.
+  claim game.players.has(game.host_id) == (old game).players.has(game.host_id)
+  claim if (old game).players.all_distinct(it => it) { game.players.all_distinct(it => it) }
+
   if player_id == game.host_id {
     fail calls.forbidden("The host can't leave, but can call the game off.")
   }
