@@ -1,7 +1,7 @@
 # Notes
 
 ## Open questions
-There are none.
+- Should the objects that sit a game out be named while others are still to come on the barrow? The ticket "Say which objects sit the game out" makes no exception for that. But everyone saw the whole collection in the lobby, so the names would give away which objects are to come, against a rule below that the ticket doesn't mention. The rule is kept: until the last object arrives, as round 5 begins, the section has only their number. Naming them sooner means giving that rule up.
 
 ## Rules that always hold
 Who may see and do what:
@@ -22,6 +22,7 @@ The game:
 - No two players have the same value for an object.
 - After the deal, the players, the objects and the values never change.
 - Each object that has been dealt or has arrived is always in exactly one place, and every player holds exactly two.
+- An object that's listed as sitting out is never held by a player or on the barrow. The list changes nothing about the play or anyone's score.
 - Players take turns in order, one each in each of six rounds. Nobody loses a turn before their time is up, and nobody cuts the last call short while an offer is open.
 - An object changes hands only when one holder has offered the swap and the other accepts it, or when a player swaps one of their own for one on the barrow, on their turn.
 - Nobody swaps with the barrow more than three times in a game, by any route or race.
@@ -63,6 +64,12 @@ The barrow:
 - It gets a verdict like any swap, which counts in the reminders. The ledger and the results have it too, and the ledger has each arrival.
 - Everyone sees how many swaps with the barrow each player has left. A fourth is refused with "You've used your three swaps with the barrow." A refused one changes nothing, and doesn't count.
 - An offer can't name an object that's on the barrow.
+
+Objects that sit out:
+- Under the list of values, on the board and in the results, "Sitting this game out (4)" has the objects that the deal left out, with their pictures, in alphabetical order. If it left none out, there's no section. Games that were dealt before the section existed have it too.
+- While any object is still to come on the barrow, the section has their number, and says when they'll be named. One that's left on the barrow is in the game, and isn't listed.
+- Every player sees the same there. It's folded shut when the game is opened, and stays as the player left it through every move, including the one that brings up the results.
+- They have no values or hunches, and can't be picked. A move or a hunch that names one is refused as if it named no object at all.
 
 Mail about a game:
 - At a day a turn, a player gets one mail when their turn begins, whether by the deal, an offer, a swap with the barrow, a pass or a skip. It names the game, says that they have a day to take their turn, and links to the board.
