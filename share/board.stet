@@ -10,6 +10,10 @@ pub data Player { name: Text, values: List<Value>? }
 // `host` is their seat in the game that has finished, and `code` is the new game's invitation.
 pub data OpenRematch { host: Size, code: Text }
 
+// The objects that the deal left out. Every player saw the whole collection in the lobby, so their
+// names would give away which objects are to come. `names` is none until the last has arrived.
+pub data SittingOut { count: Size = 0, names: List<Text>? = none }
+
 // Of an object that has yet to arrive, it has nothing but a place in the count `to_come`.
 pub data Board {
   id: Text,
@@ -19,6 +23,7 @@ pub data Board {
   my_seat: Size,
   holders: List<Size>,
   to_come: Size = 0,
+  sitting_out: SittingOut = SittingOut {},
   phase: Phase,
   turn: Size,
   mover: Size?,

@@ -1,6 +1,6 @@
 // What a player is shown of their games.
 import server/backend { User }
-import ../share/board { Board, OpenRematch, Player }
+import ../share/board { Board, OpenRematch, Player, SittingOut }
 import ../share/setup { hand_size }
 import ../share/standings { headline }
 import ./access
@@ -53,6 +53,7 @@ fn board_for(db: State, user: User, id: Str) -> Board {
     my_seat: seat,
     holders: market.holders[..in_play],
     to_come: market.holders.size - in_play,
+    sitting_out: sitting_out_of(game, play),
     phase: market.phase(),
     turn: market.turn,
     mover: market.mover(),
@@ -62,6 +63,13 @@ fn board_for(db: State, user: User, id: Str) -> Board {
     hunches: List.filled_by(in_play, object => access.own_hunch(db, user, id, object)),
     rematch: rematch_of(db, game, play),
   }
+}
+
+fn sitting_out_of(game: Game, play: Play) -> SittingOut {
+  picked = play.market.holders.size
+  left_out = game.objects[picked..]
+  if play.market.in_play() < picked { return SittingOut { count: left_out.size } }
+  SittingOut { count: left_out.size, names: left_out.map(name => Text(name)) }
 }
 
 fn rematch_of(db: State, game: Game, play: Play) -> OpenRematch? {

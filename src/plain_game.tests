@@ -23,6 +23,7 @@ data Model {
   is_by_mail: Bool,
   holders: List<Size>,
   to_come: Size,
+  left_out: Size,
   turn: Size = 0,
   turn_began: Moment = Moment.epoch(),
   offers: List<Offer> = [],
@@ -183,6 +184,9 @@ fn expect_same_board(db: State, model: Model, viewer: Size) {
   expect shown.holders == model.holders
   expect shown.objects == game_in(db).objects[..model.holders.size].map(name => Text(name))
   expect shown.to_come == model.to_come
+  expect shown.sitting_out.count == model.left_out
+  unseen = game_in(db).objects.map(name => Text(name)).filter(name => not shown.objects.has(name))
+  expect shown.sitting_out.names == if model.to_come == 0 { some(unseen) } else { none }
   expect shown.offers == model.offers
   expect shown.barrow_swaps == model.barrow_swaps
   expect shown.skipped_turns == model.skipped_turns
@@ -240,6 +244,7 @@ test "a whole game agrees with the plain model" (
     is_by_mail: pace is :relaxed,
     holders: List.filled_by(2 * seats, object => object / 2),
     to_come: if wants_barrow { min(extra, 6) } else { 0 },
+    left_out: if wants_barrow { max(extra - 6, 0) } else { extra },
   }
 
   expect take_mail(edit db).sorted() == if model.is_by_mail { model.awaited() } else { [] }
