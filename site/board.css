@@ -129,6 +129,10 @@
 .price-list .hunch-mark { display: inline; margin-inline-start: .4rem }
 .held:not(:focus-visible) { outline: 2px solid var(--foreground); outline-offset: -1px; font-weight: 700 }
 
+.sitting-out { padding-block: .25rem }
+.sitting-out[open] { padding-bottom: 1rem }
+.sitting-out h2 { font-size: 1.15rem }
+
 /* On a phone, open offers come before the stalls. */
 .open-offers.has-offers { order: -1 }
 .offer { display: grid; gap: .35rem; justify-items: start; padding: .75rem; border: 1px solid var(--border); border-radius: var(--radius) }

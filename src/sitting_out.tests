@@ -2,7 +2,6 @@
 import server/scenarios
 import ../share/board { SittingOut }
 import ../share/setup { Setup }
-import ./games
 import ./hosting { with_objects }
 import ./hunches
 import ./main { play, play_stacked }

@@ -28,11 +28,11 @@ const prices = [
 ]
 
 pub fn stacked_party(pace: Pace = :live) -> Party {
-  dealt_to(["Ann", "Bo", "Cy"].map(name => joined(name)), Setup {
-    title: "Attic",
-    objects: object_names.replace(" ", "\n"),
-    pace,
-  })
+  stacked_party_with(Setup { title: "Attic", objects: object_names.replace(" ", "\n"), pace })
+}
+
+pub fn stacked_party_with(chosen: Setup) -> Party {
+  dealt_to(["Ann", "Bo", "Cy"].map(name => joined(name)), chosen)
 }
 
 // Each pick is the number that the shuffle passes to `Random.below`, and the answer that it gets.

@@ -7,11 +7,12 @@ import ./history { History }
 import ./how_to_play { HowToPlay }
 import ./open_offers { OpenOffers }
 import ./price_list { PriceList }
+import ./sitting_out_view { SittingOutView }
 import ./stalls { Picks, Stalls }
 import ./turn_bar { TurnBar }
 import ./verdicts { Verdicts }
 
-pub view BoardView(game: Board) {
+pub view BoardView(game: Board, edit is_sitting_out_open: Bool) {
   var picks = Picks {}
 
   <title>
@@ -27,6 +28,7 @@ pub view BoardView(game: Board) {
         <TurnBar game={game} picks={edit @picks}/>
         <Stalls game={game} picks={edit @picks}/>
         <PriceList game={game}/>
+        <SittingOutView objects={game.sitting_out} is_open={edit @is_sitting_out_open}/>
       </div>
       <div>
         <OpenOffers game={game}/>

@@ -9,11 +9,18 @@ import ./verdicts { Notices }
 view GameScreen(id: Text) at "/games/{id}" in Shell {
   live game = await Server.games.show(id)
 
+  // This is kept here so that it outlasts the move that replaces the board with the results.
+  var is_sitting_out_open = false
+
   match @game {
     :gathering(lobby) => <LobbyView game={lobby}/>
     :dealt(board) => {
       <Notices game={board}/>
-      if board.phase is :over { <ResultsView game={board}/> } else { <BoardView game={board}/> }
+      if board.phase is :over {
+        <ResultsView game={board} is_sitting_out_open={edit @is_sitting_out_open}/>
+      } else {
+        <BoardView game={board} is_sitting_out_open={edit @is_sitting_out_open}/>
+      }
     }
   }
 }

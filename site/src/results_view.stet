@@ -10,9 +10,10 @@ import ./history { History }
 import ./hunch_views { HunchTally }
 import ./pictures { Named }
 import ./price_list { PriceList }
+import ./sitting_out_view { SittingOutView }
 import ./wording { figure, signed }
 
-pub view ResultsView(game: Board) {
+pub view ResultsView(game: Board, edit is_sitting_out_open: Bool) {
   <title>{game.title}</title>
   <main class="flow board">
     <div class="fanfare">
@@ -30,6 +31,7 @@ pub view ResultsView(game: Board) {
           for standing in standings_in(game) { <StandingRow game={game} standing={standing}/> }
         </ol>
         <PriceList game={game}/>
+        <SittingOutView objects={game.sitting_out} is_open={edit @is_sitting_out_open}/>
       </div>
       <div><History game={game}/></div>
     </div>
