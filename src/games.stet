@@ -34,6 +34,32 @@ export query show(user: User, db: State, id: Text) -> ShownGame {
       }
   }
 
+  // Every player is told how many objects the deal left out, and which, once nothing is to come.
+  claim if succeeds
+      and result is :dealt(shown)
+      and db.games.row(id) is some(game)
+      and db.plays.row(id) is some(play) {
+    left_out = game.objects[play.market.holders.size..].map(name => Text(name))
+    shown.sitting_out.count == left_out.size
+      and if shown.to_come > 0 {
+        shown.sitting_out.names is none
+      } else {
+        shown.sitting_out.names == left_out
+      }
+  }
+
+  // Nothing that's listed as sitting out is held by a player, on the barrow or on its way there.
+  claim if succeeds
+      and result is :dealt(shown)
+      and shown.sitting_out.names is some(names)
+      and db.games.row(id) is some(game)
+      and db.plays.row(id) is some(play)
+      and game.objects.all_distinct(it => it) {
+    every object, _ in play.market.holders {
+      every name in names { name != game.objects[object] }
+    }
+  }
+
   if db.plays.has(id) { return :dealt(board_for(db, user, id)) }
   :gathering(lobby_for(db, user, id, access.own_game(db, user, id)))
 }

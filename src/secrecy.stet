@@ -68,6 +68,10 @@ pub fn board_hides_objects_to_come(
 
   (some(game), some(play)) = (db.games.get(id), db.plays.get(id)) else return proof_only(true)
   if not agree_so_far(play, game.objects, other) { return proof_only(true) }
+
+  // While anything is to come, `other` may differ in the objects that sit out too, since those
+  // would give it away. After that, they're shown.
+  if play.market.in_play() == play.market.holders.size { return proof_only(true) }
   before = answer(() => games.show(user, db, asked_id))
   db.games.put(id, Game { ..game, objects: other })
   after = answer(() => games.show(user, db, asked_id))
