@@ -1,12 +1,18 @@
 // What players are sent about the objects that the deal left out.
+import server/backend { fake_user }
+import server/private_rows { Private }
 import server/scenarios
 import ../share/board { SittingOut }
-import ../share/setup { Setup }
+import ../share/setup { ObjectName, Setup }
+import ../share/terms { Value }
+import ./games
 import ./hosting { with_objects }
 import ./hunches
 import ./main { play, play_stacked }
+import ./market { Market }
 import ./party { party_of_three }
 import ./stacked_deal { globe, spoon, stacked_party }
+import ./state { Game, Play, State }
 import ./trading
 
 with scenarios
@@ -51,4 +57,26 @@ test "a move or a hunch that names one is refused like one that names no object"
 
     expect party.board() == before
   })
+}
+
+// These rows have only what the first release saved.
+test "a game that was finished before there was a section lists them, and keeps its scores" {
+  var db = State {}, market = Market(3)
+  for turn in 0..18 { market.pass(turn % 3, turn) }
+  db.plays.put("game", Play { market, turn_began: Moment.epoch() })
+  db.games.put("game", Game {
+    title: "Attic",
+    host_id: "0",
+    code: "CODE",
+    pace: :live,
+    objects: List.filled_by(10, number => ObjectName("{number}")),
+    players: ["0", "1", "2"],
+  })
+
+  values: List<List<Value>> = [[4, 9, 18, 1, 13, 7], [10, 12, 5, 14, 3, 20], [7, 2, 11, 6, 16, 8]]
+  for seat, own in values { db.values.put(("game", "{seat}"), Private("{seat}", own)) }
+
+  :dealt(shown) = games.show(fake_user("1"), db, "game") else panic("it has been dealt")
+  expect shown.phase is :over and shown.sitting_out.names == ["6", "7", "8", "9"]
+  expect shown.seats().map(seat => shown.score(seat)) == [some(13), some(19), some(24)]
 }

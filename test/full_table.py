@@ -97,6 +97,11 @@ def play(game, seated, log, barrow_rounds):
 
     def check_board(board):
         assert board["holders"] == holders
+        assert board["sitting_out"]["count"] == 18
+        if len(holders) < 22:
+            assert "names" not in board["sitting_out"]
+        else:
+            assert sorted(board["objects"] + board["sitting_out"]["names"]) == sorted(THINGS)
         assert [offer["turn"] for offer in board["offers"] if offer["status"] == "open"] == list(open_offers)
 
     def swap_with_barrow(turn):
