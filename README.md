@@ -1,6 +1,6 @@
 # From Spoon to Bicycle
 
-A barter game for two to eight friends, in which you see what every object is worth to your rivals, but not to you. The host types a collection and shares a link, and everyone is dealt two objects. You take turns offering swaps, and after each you hear only better, worse or equal. From round 3, spare objects arrive on a barrow, which each player can swap with three times. After six rounds your values are revealed, and the best pair wins. Along the way you get a ledger of every offer, reminders of what your verdicts already settle, and private hunches that are marked at the end. At a day a turn, you're mailed when it's yours. NOTES.md has the rules in full.
+A barter game for two to eight friends, in which you see what every object is worth to your rivals, but not to you. The host types a collection and shares a link, and everyone is dealt two objects. You take turns offering swaps, and after each you hear only better, worse or equal. From round 3, spare objects arrive on a barrow, which each player can swap with three times. After six rounds your values are revealed, and the best pair wins. Along the way you get a ledger of every offer, reminders of what your verdicts already settle, private hunches that are marked at the end, and a list of the objects that sit the game out. At a day a turn, you're mailed when it's yours. NOTES.md has the rules in full.
 
     stet run --watch    # serves it at http://127.0.0.1:8081, and prints the mail that it would send
     stet prove --thorough && stet test --thorough --scripts
@@ -13,7 +13,8 @@ Start reading at src/market.stet, which has the rules of play. src/state.stet ha
 **Secrets** (src/secrecy.stet, src/call_secrecy.stet and src/games.stet)
 - A game is shown to its players and nobody else, with every offer and barrow swap, who holds what, and your rivals' true values for the objects in play. That the right names go with those, and that it says whose turn it is, is only tested.
 - What you're shown of it is the same whatever anyone else's hunches are, and until the end, whatever your own values are. Each entry in your list of games is made from that alone. Which games are listed, and in what order, is only tested.
-- Until an object arrives on the barrow, what anyone is shown is the same whichever it is and whatever it's worth. No other call's reply, refusal or mail depends on that either, including the deal's.
+- Until an object arrives on the barrow, what anyone is shown is the same whichever it is and whatever it's worth. No other call's reply, refusal or mail depends on that either, including the deal's. So the objects that sit out aren't named while any is to come, since that would give it away.
+- Every player is sent the number of objects that the deal left out, and exactly their names once nothing is to come. None of those is ever held or on the barrow, given that no two objects have the same name, which is only tested.
 - Every other call about a game, such as a move, gets the same reply or refusal whatever anyone's values and hunches are. It saves the same things too, unless it makes a swap whose verdicts differ. A test fails when a route is added, as a reminder to prove that one too.
 - The verdict that's saved for each trader, in either kind of swap, is the exact comparison of their own two values.
 - What a call leaves to be mailed, and to whom, is the same whatever anyone's values, hunches and verdicts are. The compiler checks that the code that sends it reads no game. The few lines that pass it from the outbox to that code are only tested.
@@ -51,13 +52,13 @@ The proofs take Stet's store, sign-in and random numbers on trust. They say noth
 - The words of each refusal, and that an object that's yet to arrive gets the same one as no object at all.
 - That visitors are kept out, and who may look after accounts.
 - That no two players or objects in a game have names that read alike.
-- All that the page shows, including long names and those that run right to left.
+- All that the page shows, including long names, those that run right to left, and the order and folding of the objects that sit out.
 - Races, stale screens, lost replies, crashes and restarts.
 
 Nothing stops a rival from telling you your values, or someone from taking a second seat with a second account, so the host should look at who has joined before dealing. A turn's time runs on while the server is down.
 
 ## The page's parts
-It uses Stet's look, data table, dialogs, toasts, avatars and icons. Tabs were left out, since a player needs the stalls, the prices and the offers in view together. The standings aren't a data table, since each is a player's chains of trades, in a fixed order.
+It uses Stet's look, data table, dialogs, toasts, avatars and icons. Tabs were left out, since a player needs the stalls, the prices and the offers in view together. The standings aren't a data table, since each is a player's chains of trades, in a fixed order. The objects that sit out are the lobby's heap of names, with no columns, in the browser's own `<details>`.
 
 ## Accounts
 Anyone can join, with a code that's mailed to their address, unless share/joining.stet says otherwise. The built server starts with no settings, but nobody can join until it has those for mail (below), or SMTP=log to print the codes. Staff can invite members and disable them. Admins give roles, and can demote or disable each other.
