@@ -10,39 +10,45 @@ It's written in Stet. Those commands need Node 22.15 or later, the tests of layo
 Start reading at src/market.stet, which has the rules of play. src/state.stet has what's saved, and src/access.stet says who may see it. The page starts in site/src/app.stet, and share/ has what both sides use.
 
 ## What's proved
+These rules are about what the server saves and sends, and how scores are added up. That the page shows those things correctly is only tested.
+
 **Secrets** (src/secrecy.stet, src/call_secrecy.stet and src/games.stet)
-- A game is shown to its players and nobody else, with every offer and barrow swap, who holds what, and your rivals' true values for the objects in play. That the right names go with those, and that it says whose turn it is, is only tested.
-- What you're shown of it is the same whatever anyone else's hunches are, and until the end, whatever your own values are. Each entry in your list of games is made from that alone. Which games are listed, and in what order, is only tested.
-- Until an object arrives on the barrow, what anyone is shown is the same whichever it is and whatever it's worth. No other call's reply, refusal or mail depends on that either, including the deal's. So the objects that sit out aren't named while any is to come, since that would give it away.
-- Every player is sent the number of objects that the deal left out, and exactly their names once nothing is to come. None of those is ever held or on the barrow, given that no two objects have the same name, which is only tested.
-- Every other call about a game, such as a move, gets the same reply or refusal whatever anyone's values and hunches are. It saves the same things too, unless it makes a swap whose verdicts differ. A test fails when a route is added, as a reminder to prove that one too.
-- The verdict that's saved for each trader, in either kind of swap, is the exact comparison of their own two values.
-- What a call leaves to be mailed, and to whom, is the same whatever anyone's values, hunches and verdicts are. The compiler checks that the code that sends it reads no game. The few lines that pass it from the outbox to that code are only tested.
+- Only a game's players can open its lobby or its board. That no other call tells a stranger more than an invitation does is only tested.
+- Your board has every offer and barrow swap, who holds what, and your rivals' true values for the objects in play. That it has the right names, and says whose turn it is, is only tested.
+- Until the end, your board tells you nothing about your own values except your verdicts. It never depends on anyone else's hunches.
+- The verdict for each trader, in either kind of swap, is the exact comparison of their own two values.
+- Your list of games tells you no more than their lobbies and boards do. Which games are listed, and in what order, is only tested.
+- Every other call about a game, such as a move, gets the same reply or refusal whatever anyone's values and hunches are. It saves the same things too, unless it makes a swap whose verdicts differ. A test fails when a call is added, as a reminder to prove that one too.
+- Until an object arrives on the barrow, no board, reply, refusal or mail depends on which it is or what it's worth. So the objects that sit out aren't named while any is to come. If none sit out, players can still tell from the lobby's list which are to come.
+- Every player is sent the number of objects that sit out, and exactly their names once nothing is to come. None of those is ever held or on the barrow, given that no two objects have the same name, which is only tested.
+- Who is to be mailed about a game, and about what, never depends on a value, a hunch or a verdict. The compiler checks that the code that sends the mail reads no game. The few lines that hand each mail to that code are only tested.
 
 **The deal** (src/shuffle.stet, src/shuffle_proofs.stet and src/dealing.stet)
-- The seats, the objects and each object's values are shuffled separately, and dealt just as they were drawn. No player or object is lost or doubled, and no two players value an object alike. That includes the barrow's objects, which are the next six in that order, or as many as are spare, and none if the box is unticked.
-- Your rivals' values don't give yours away. Any guess that no rival has for that object is right in another shuffle, in which every other value is the same.
-- A shuffle makes one random pick for each item, and different picks never give the same order. That every order is therefore equally likely is a counting argument that the prover doesn't make, so the spread of real deals is tested too.
+- The seats, the objects and each object's values are shuffled separately, and dealt just as they were drawn. No player or object is lost or doubled, and no two players value an object alike.
+- The barrow gets the next six objects after the players', or as many as are spare. It gets none if the host's box is unticked.
+- Your rivals' values for an object only rule those numbers out. Yours could be any other from 1 to 20.
+- A shuffle makes one random pick for each item, and different picks never give the same order. It follows by counting that every order is equally likely. That last step isn't proved, so the spread of real deals is tested too.
 
 **Play** (src/market.stet, share/standings.stet, and `State.rules`, which is proved of every mutation and also checked on each save)
-- Everyone always holds exactly two objects, and every other object in play is on the barrow. They move only when a player accepts an offer that was made to them, or swaps with the barrow. Nobody makes an offer in another's name.
-- Two objects arrive as each of rounds 3, 4 and 5 begins, while they last. None can be taken before that, and no open offer names one that's on the barrow.
-- Nothing goes on or off the barrow but by a player's own swap, on their turn, which uses that turn and moves just those two objects. Each is counted, and nobody makes more than three, whatever the route.
-- An offer keeps the terms that it was saved with. Only its responder accepts or refuses it, and only its proposer withdraws it.
+- Everyone always holds exactly two objects, and every other object in play is on the barrow. Objects change hands only when a player accepts an offer that was made to them, or swaps with the barrow.
+- Two objects arrive as each of rounds 3, 4 and 5 begins, while they last. None can be taken before it arrives, and no open offer names one that's on the barrow.
+- Apart from those arrivals, the barrow changes only by a player's own swap, on their turn. That uses the turn, and moves just those two objects. Nobody makes more than three such swaps in a game.
+- Nobody makes an offer in another's name, and its terms never change. Only the player that it was made to accepts or refuses it, and only the one who made it withdraws it.
 - An open offer lapses when either of its objects changes hands, and other swaps leave it open. One that has closed never reopens.
-- Only a game's players move, and there are no more than six rounds. Each turn gets its full two minutes or day before anyone else can use it up, and so does the last call before its offers expire.
-- The market allows exactly the moves that the rules do. That the mutations pass it each move as it was sent, and refuse no others, is only tested.
-- A score is what the player holds, added up by their own values. First place goes to exactly those whom nobody beats. The words that announce it are only tested.
+- Only a game's players move, and there are no more than six rounds. Nobody can skip your turn, or cut the last call short, until its two minutes or its day are up.
+- The code that judges a move allows exactly those that the rules do. That your move reaches it just as you sent it, and isn't refused on the way, is only tested.
+- A score is what the player holds, added up by their own values. First place goes to exactly those whom nobody beats. The other places, and the words that announce the winner, are only tested.
 - Only the host edits, calls off or deals a game. The players, objects and values never change after the deal, and nor does a finished game's result.
-- Asking for a seat needs the game's current invitation, which a finished game's players are given for its rematch. Nobody is seated by someone else or has two seats, only the host removes another player, and the host keeps their seat.
+- Nobody is seated by someone else or has two seats. Only the host removes another player, and the host keeps their seat.
+- A code or a link gets you a seat only if it's the game's current invitation. That a rematch is offered to the finished game's players, and that nobody else gets in without its invitation, is only tested.
 - Nobody changes someone else's hunches, or their own after the end.
 
 **Mail, rematches and the limit** (src/turn_mail.stet, src/rematch.stet, src/game_limit.stet and `State.rules`)
-- A mail about a game is only saved at a day a turn, by the change that begins a turn or the last call. It's for the player whose turn it is, or at the last call for one with an open offer to answer. That each of them then gets exactly one, at their own address, and what it says, is only tested.
-- Starting a rematch changes no game's play or result, and seats or unseats nobody else. Every other table keeps its invitation, and whoever asks for another rematch ends up hosting one.
-- No account starts more than 30 games in any 24 hours by the server's clock, whatever the route: each new game is counted, counts for a full 24 hours, and leaves its host with no more than 30 that count. The limit refuses a game only when 30 do.
+- A game only queues mail at a day a turn, as a turn or the last call begins. It's for the player whose turn it is, or at the last call for one with an open offer to answer. That each of them then gets exactly one, at their own address, and what it says, is only tested.
+- Starting a rematch changes no game's play or result, and seats or unseats nobody else. Every other table keeps its invitation. That "Start another rematch" gives you a table of your own is only tested.
+- No account starts more than 30 games in any 24 hours by the server's clock, counting rematches and games that were called off. The limit refuses a game only when its host has started 30 in the last 24 hours.
 
-The proofs take Stet's store, sign-in and random numbers on trust. They say nothing of how long a reply takes, or of a call that panics. Those about secrets leave out the routes for accounts, though the compiler checks that those never open a private row.
+The proofs take Stet's store, sign-in and random numbers on trust. They say nothing of how long a reply takes, or of a call that panics. Those about secrets leave out the calls for accounts, though the compiler checks that those never open a value or a hunch.
 
 ## What's only tested
 - Whole games of 2 to 8 players, with and without a barrow, against a plain model, with wrong moves, waits that end a millisecond early and who is mailed (src/plain_game.tests), and the largest game on the built server.
