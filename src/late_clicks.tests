@@ -1,6 +1,9 @@
 // A click that was meant for one button, and lands just after a rival's move has put another there.
+import random { Rng }
 import test_tabs { BrowserTab, css }
 import server/scenarios { wait }
+import ../share/board { Board }
+import ../share/terms { barrow_swaps_left, the_barrow }
 import ./main { play_stacked }
 import ./party { Party }
 import ./stacked_deal { bicycle, kite, spoon, stacked_party, teapot }
@@ -100,5 +103,98 @@ test "picking objects starts no wait" with test_tabs {
     anns.click("Offer this swap")
     expect party.board().offers.map(offer => (offer.swap.given, offer.swap.wanted))
       == [(spoon, bicycle)]
+  })
+}
+
+// ## Whole games
+
+type Deed = offer | pass | barrow_swap | skip | accept | refuse | withdraw
+
+// Makes a move of that kind, and returns who made it. Returns none if there's no such move to make.
+fn try_deed(party: Party, deed: Deed, edit dice: Rng) -> Size? {
+  game = party.board()
+  if deed is :accept | :refuse | :withdraw {
+    offer = try dice.choice(game.open_offers())
+    seat = if deed is :withdraw { offer.swap.proposer } else { offer.swap.responder }
+    party.clients[seat].send(match deed {
+      :accept => Server.trading.accept(party.id, offer.turn)
+      :refuse => Server.trading.refuse(party.id, offer.turn)
+      else => Server.trading.withdraw(party.id, offer.turn)
+    })
+
+    return seat
+  }
+
+  mover = try game.mover
+  (given, rival) = (try dice.choice(game.hand(mover)), (mover + 1 + dice.below(2)) % 3)
+  match deed {
+    :offer => {
+      wanted = try dice.choice(game.hand(rival))
+      if game.open_offers().any(it => it.swap.involves(given) and it.swap.involves(wanted)) {
+        return none
+      }
+
+      _ = party.offer(given, wanted)
+    }
+    :barrow_swap => {
+      if barrow_swaps_left(game.barrow_swaps, mover) == 0 { return none }
+      party.swap_with_barrow(given, try dice.choice(game.hand(the_barrow)))
+    }
+    :skip => {
+      wait(125s)
+      party.clients[rival].send(Server.trading.move_on(party.id, game.turn))
+      return rival
+    }
+    else => party.pass_until(game.turn + 1)
+  }
+
+  mover
+}
+
+// Gives the button for an offer or a swap with the barrow something to send.
+fn pick_a_swap(tab: BrowserTab, game: Board, edit dice: Rng) {
+  wanted = dice.choice(game.hand(the_barrow) + game.hand((game.my_seat + 1) % 3))
+    else panic("a rival holds two")
+  for object in [game.hand(game.my_seat)[0], wanted] {
+    tile = css(".tile", showing: game.objects[object])
+    if tab.attribute(tile, "aria-pressed") == "false" { tab.click(tile) }
+  }
+
+  expect tab.is_enabled(css(".turn-bar .primary"))
+}
+
+// Leaves out only those that pick an object, sort the values or show the rules.
+const pressable = ".board-columns button:not(.tile, th *)"
+
+fn click_every_button(tab: BrowserTab) {
+  if tab.count(css(pressable)) == 0 { return }
+  origin = tab.bounding_box(css("main"))
+  for box in tab.bounding_boxes(css(pressable)) {
+    (x, y) = (box.x + box.width / 2.0, box.y + box.height / 2.0)
+    tab.point_at(css("main"), x - origin.x, y - origin.y)
+    click_in_place(tab)
+  }
+}
+
+test "no button makes a move in the second after a rival's move, of any kind" with test_tabs {
+  set_time_limit(5m)
+  play_stacked(() => {
+    (party, seat) = (stacked_party(), each(0, 1, 2))
+    tab = party.tab(seat)
+    tab.resize(1280, 3000)
+    var dice = random.new(seat)
+    while party.board().phase is not :over {
+      if party.board().mover == seat { pick_a_swap(tab, party.board(seat), edit dice) }
+
+      // A turn that has run out brings up a button of its own.
+      if dice.chance(0.2) { wait(125s) }
+      deed = Deed.all[dice.weighted([6.0, 1.0, 3.0, 1.0, 1.0, 1.0, 1.0]) else 0]
+      maker = try_deed(party, deed, edit dice) else continue
+      after = party.board()
+      wait(900ms)
+      if maker != seat { click_every_button(tab) }
+      wait(3s)
+      expect party.board() == after
+    }
   })
 }
