@@ -29,6 +29,7 @@ The game:
 - An offer keeps the terms that were proposed. Only its responder accepts or refuses it, and only its proposer withdraws it.
 - An offer lapses if either object changes hands, which includes going on the barrow. An offer that has closed never reopens, even if the objects come back.
 - The verdict after a swap compares the trader's two hidden values exactly, and says only better, worse or equal.
+- A click never makes a move whose button someone else's move put on that spot less than a second before.
 - A finished game's result never changes.
 - Starting a rematch seats or unseats nobody else.
 - The winner is whoever's two objects add up to the most, by their own values. A tie is shared. What's left on the barrow scores for nobody.
@@ -54,6 +55,8 @@ The game:
 - A game counts toward its host's 30 for exactly 24 hours from when they started it, even if it's a rematch or is called off. Games from before the limit don't count. One more is refused, nothing is saved, and what was typed stays in the form. Taking a seat, editing, dealing and playing are never limited.
 - A hunch is junk (1 to 7), decent (8 to 13) or treasure (14 to 20). It can be changed until the end, and doesn't count toward the score.
 - Every player sees every offer and its answer.
+- For a second after a rival's move is shown, every button that makes a move waits: offering, swapping with the barrow, passing, accepting, refusing, withdrawing, skipping and ending the last call. It looks unavailable and keeps the keyboard's focus. A click, tap or key in that second makes no move, then or later, and nor does a click or tap that begins in it.
+- The deal and a skip start that wait too, whoever made them. Your other moves don't, and nor does picking objects, a hunch or loading the page.
 
 The barrow:
 - The host's box, "Bring in spare objects on a barrow", is ticked for a new game, and can be changed until the deal. Games from before the barrow have it unticked. With it unticked, or nothing spare, there's no barrow.

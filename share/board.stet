@@ -74,6 +74,19 @@ pub fn Board.is_waiting_for_me(self) -> Bool {
   @is_my_turn() or @open_offers().any(offer => offer.swap.responder == @my_seat)
 }
 
+// How many moves the other players have made. A board doesn't say who skipped a turn, so every skip
+// counts. An offer only lapses through another move, which is counted already.
+pub fn Board.rivals_moves(self) -> Size {
+  turns = List<Size>
+    .filled_by(@turn, turn => turn)
+    .count(turn => turn % @players.size != @my_seat or @skipped_turns.has(turn))
+  turns + @offers.count(offer => match offer.status {
+    :accepted(_) | :refused => offer.swap.responder != @my_seat
+    :withdrawn => offer.swap.proposer != @my_seat
+    :open | :lapsed | :expired => false
+  })
+}
+
 pub fn Board.hand(self, seat: Size) -> List<Size> {
   claim result == @held_by(seat)
 

@@ -1,9 +1,13 @@
 // A click that was meant for one button, and lands just after a rival's move has put another there.
+import calls { Seen }
 import random { Rng }
 import test_tabs { BrowserTab, css }
 import server/scenarios { wait }
 import ../share/board { Board }
 import ../share/terms { barrow_swaps_left, the_barrow }
+import ./account { joined }
+import ./dealing
+import ./hosting { hosted }
 import ./main { play_stacked }
 import ./party { Party }
 import ./stacked_deal { bicycle, kite, spoon, stacked_party, teapot }
@@ -103,6 +107,83 @@ test "picking objects starts no wait" with test_tabs {
     anns.click("Offer this swap")
     expect party.board().offers.map(offer => (offer.swap.given, offer.swap.wanted))
       == [(spoon, bicycle)]
+  })
+}
+
+test "your own move starts no wait" with test_tabs {
+  play_stacked(() => {
+    party = two_offers_to_ann()
+    anns = party.tab(0)
+    anns.click(each("Accept Bicycle for Spoon", "Refuse Bicycle for Spoon", "Pass"))
+    expect anns.is_enabled("Accept Teapot for Kite")
+  })
+}
+
+test "a button that's waiting is unavailable, and keeps the focus" with test_tabs {
+  play_stacked(() => {
+    party = two_offers_to_ann()
+    anns = party.tab(0)
+    anns.focus("Accept Teapot for Kite")
+    withdraw_first_offer(party, anns)
+    expect anns.is_disabled("Accept Teapot for Kite") and anns.is_disabled("Pass")
+    anns.press("enter")
+    wait(5s)
+    expect party.board().hand(0) == [spoon, kite] and anns.is_focused("Accept Teapot for Kite")
+
+    anns.press("enter")
+    expect party.board().hand(0) == [spoon, teapot]
+  })
+}
+
+test "a press that begins in the wait makes no move, even if it ends after it" with test_tabs {
+  play_stacked(() => {
+    party = two_offers_to_ann()
+    anns = party.tab(0)
+    withdraw_first_offer(party, anns)
+    wait(900ms)
+    if each(true, false) {
+      anns.finger_down("Accept Teapot for Kite", 20.0, 10.0)
+      wait(200ms)
+      anns.finger_up()
+    } else {
+      anns.point_at("Accept Teapot for Kite", 20.0, 10.0)
+      anns.pointer_down()
+      wait(200ms)
+      anns.pointer_up()
+    }
+
+    wait(5s)
+    expect party.board().hand(0) == [spoon, kite]
+    if each(true, false) { anns.tap("Accept Teapot for Kite") } else { anns.press("enter") }
+    expect party.board().hand(0) == [spoon, teapot]
+  })
+}
+
+test "the buttons wait after the deal" with test_tabs {
+  play_stacked(() => {
+    (ann, bo) = (joined("Ann"), joined("Bo"))
+    game = hosted(ann, [bo])
+    anns = ann.open_tab("/games/{game.id}")
+    ann.send(Server.dealing.deal(Seen.of(game)))
+    wait_until_shown(() => anns.is_visible("Round 1 of 6"))
+    expect anns.is_disabled("Pass")
+    wait(1100ms)
+    expect anns.is_enabled("Pass")
+  })
+}
+
+test "the buttons wait if a game has moved on when Back returns to it" with test_tabs {
+  play_stacked(() => {
+    party = two_offers_to_ann()
+    anns = party.tab(0)
+    anns.click("From Spoon to Bicycle")
+    party.clients[1].send(Server.trading.withdraw(party.id, 1))
+    wait(5s)
+    anns.back()
+    wait_until_shown(() => anns.count(css(".offer")) == 1)
+    expect anns.is_disabled("Accept Teapot for Kite")
+    wait(1100ms)
+    expect anns.is_enabled("Accept Teapot for Kite")
   })
 }
 

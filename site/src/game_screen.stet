@@ -3,6 +3,7 @@ import ../../src/games
 import ./board_view { BoardView }
 import ./layout { Shell }
 import ./lobby_view { LobbyView }
+import ./move_button { WatchRivals }
 import ./results_view { ResultsView }
 import ./verdicts { Notices }
 
@@ -12,6 +13,7 @@ view GameScreen(id: Text) at "/games/{id}" in Shell {
   // This is kept here so that it outlasts the move that replaces the board with the results.
   var is_sitting_out_open = false
 
+  <WatchRivals id={id} board={if @game is :dealt(board) { board } else { none }}/>
   match @game {
     :gathering(lobby) => <LobbyView game={lobby}/>
     :dealt(board) => {

@@ -2,6 +2,7 @@
 import ../../share/board { Board }
 import ../../share/terms { Offer }
 import ../../src/trading
+import ./move_button { MoveButton }
 import ./pictures { Named }
 import ./swap_views { Gains, SwapLine }
 
@@ -30,19 +31,21 @@ view OfferToMe(game: Board, offer: Offer) {
     </dl>
     <Gains game={game} swap={offer.swap}/>
     <div class="row">
-      <button
+      <MoveButton
+        game={game}
         class="primary"
         aria-label="Accept {summary(game, offer)}"
-        on.click={await Server.trading.accept(game.id, offer.turn)}
+        on.move={await Server.trading.accept(game.id, offer.turn)}
       >
         "Accept"
-      </button>
-      <button
+      </MoveButton>
+      <MoveButton
+        game={game}
         aria-label="Refuse {summary(game, offer)}"
-        on.click={await Server.trading.refuse(game.id, offer.turn)}
+        on.move={await Server.trading.refuse(game.id, offer.turn)}
       >
         "Refuse"
-      </button>
+      </MoveButton>
     </div>
   </article>
 }
@@ -53,13 +56,14 @@ view OfferToRival(game: Board, offer: Offer) {
     <SwapLine game={game} swap={offer.swap}/>
     <Gains game={game} swap={offer.swap}/>
     if offer.swap.proposer == game.my_seat {
-      <button
+      <MoveButton
+        game={game}
         class="small"
         aria-label="Withdraw {summary(game, offer)}"
-        on.click={await Server.trading.withdraw(game.id, offer.turn)}
+        on.move={await Server.trading.withdraw(game.id, offer.turn)}
       >
         "Withdraw"
-      </button>
+      </MoveButton>
     }
   </article>
 }

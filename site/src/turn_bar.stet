@@ -2,6 +2,7 @@
 import ../../share/board { Board }
 import ../../share/terms { Swap, barrow_swaps_left, the_barrow }
 import ../../src/trading
+import ./move_button { MoveButton }
 import ./stalls { Picks }
 import ./swap_views { Gains, SwapLine }
 
@@ -47,21 +48,23 @@ view MyTurn(game: Board, edit picks: Picks, is_overdue: Bool) {
     }
   </div>
   <div class="row">
-    <button
+    <MoveButton
+      game={game}
       class="primary"
       disabled={@planned is none}
-      on.click={if @planned is some(swap) { await send(swap) }}
+      on.move={if @planned is some(swap) { await send(swap) }}
     >
       if @wants_barrow_object { "Swap with the barrow" } else { "Offer this swap" }
-    </button>
-    <button
-      on.click={
+    </MoveButton>
+    <MoveButton
+      game={game}
+      on.move={
         await Server.trading.pass(game.id, game.turn)
         @picks = Picks {}
       }
     >
       "Pass"
-    </button>
+    </MoveButton>
   </div>
 }
 
@@ -76,8 +79,8 @@ view Waiting(game: Board, is_overdue: Bool) {
     }
   </div>
   if is_overdue {
-    <button on.click={await Server.trading.move_on(game.id, game.turn)}>
+    <MoveButton game={game} on.move={await Server.trading.move_on(game.id, game.turn)}>
       if game.mover is none { "End the game now" } else { "Skip their turn" }
-    </button>
+    </MoveButton>
   }
 }
