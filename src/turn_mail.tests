@@ -1,12 +1,13 @@
 import tasks
 import test_tabs
 import server/scenarios {
-  Checkpoint, OutgoingCall, becomes_true, checkpoint, kill, power_loss, set_peer, start, wait,
+  Behavior, Checkpoint, OutgoingCall, PeerResponse, becomes_true, checkpoint, kill, power_loss,
+  set_peer, set_peer_behavior, start, wait,
 }
 import ../share/setup { Pace, Setup, Title }
 import ./account { joined, signed_in }
 import ./hosting { attic }
-import ./main { play }
+import ./main { play, play_stacked }
 import ./party { Party, dealt_to }
 import ./people
 import ./trading
@@ -166,6 +167,49 @@ test "a mail that's held up for the whole of its day isn't sent" with scenarios 
     set_peer("smtp", :ok)
     wait(30m)
     expect mail_counts(party, mended) == [0, 0, 1]
+  })
+}
+
+test "a mail that the relay refuses comes once it's put right" with scenarios {
+  play(() => {
+    clients = ["ann", "bo", "cy"].map(name => joined(name))
+    set_peer("smtp", :status(each(550, 552)))
+    party = dealt_to(clients, Setup { ..attic, pace: :relaxed })
+    wait(30m)
+    if each(false, true) { start([]) }
+    wait(30m)
+
+    mended = checkpoint()
+    set_peer("smtp", :ok)
+    wait(14m)
+    expect mail_counts(party, mended) == [1, 0, 0]
+    wait(24h)
+    expect mail_counts(party, mended) == [1, 0, 0]
+  })
+}
+
+fn answer_for_ann(response: PeerResponse) {
+  set_peer_behavior("smtp", Behavior { response, path: "ann@example.com" })
+}
+
+test "a mail that's always refused holds up no other, and is tried for just its day"
+    with scenarios {
+  play_stacked(() => {
+    clients = ["ann", "bo", "cy"].map(name => joined(name))
+    answer_for_ann(:status(550))
+    since = checkpoint()
+    party = dealt_to(clients, Setup { ..attic, pace: :relaxed })
+    wait(10m)
+    party.pass_until(1)
+    expect mail_counts(party, since) == [0, 1, 0]
+
+    wait(23h + 34m)
+    last_quarter = checkpoint()
+    wait(15m + 40s)
+    expect not last_quarter.outgoing_calls("RCPT ann@example.com").is_empty()
+    day_after = checkpoint()
+    wait(24h)
+    expect day_after.outgoing_calls("").is_empty()
   })
 }
 
