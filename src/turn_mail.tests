@@ -213,6 +213,28 @@ test "a mail that's always refused holds up no other, and is tried for just its 
   })
 }
 
+// Ann has more mails than a queue usually tries at once. Bo's turn begins as they're first refused,
+// or once they've been refused for a while.
+test "whatever the relay answers, each mail is tried until it's taken, and holds up no other"
+    with scenarios {
+  set_time_limit(3m)
+  play_stacked(() => {
+    clients = ["ann", "bo", "cy"].map(name => joined(name))
+    answer_for_ann(:status(each(400, 500) + each(0..60)))
+    since = checkpoint()
+    parties = List.filled_by(12, _ => dealt_to(clients, Setup { ..attic, pace: :relaxed }))
+    for passed, party in parties[..3] {
+      party.pass_until(1)
+      expect mail_counts(party, since) == [0, passed + 1, 0]
+      wait(10m)
+    }
+
+    answer_for_ann(:ok)
+    wait(14m)
+    expect mail_counts(parties[0], since) == [12, 3, 0]
+  })
+}
+
 test "a player whose account has been disabled isn't mailed" with scenarios {
   play(() => {
     ((party, since), admin) = (slow_party(), signed_in("admin"))
