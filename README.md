@@ -54,7 +54,7 @@ The proofs take Stet's store, sign-in and random numbers on trust. They say noth
 - Whole games of 2 to 8 players, with and without a barrow, against a plain model, with wrong moves, waits that end a millisecond early and who is mailed (src/plain_game.tests), and the largest game on the built server.
 - That a fair request to host, join, deal or note a hunch is accepted, and that the host's choice of a barrow is saved. What an invitation shows, that removing a player changes it, and that its link does what its code does.
 - Which rematch is offered, that it has the finished game's collection and choice of a barrow, and that players who press "Play again" together share a table.
-- That a move goes through while mail is down or isn't set up, and that its mail follows.
+- That a move goes through while mail is down or isn't set up, and that its mail follows. That a mail that the relay refuses is tried for its day, and holds up no other player's.
 - The words of each refusal, and that an object that's yet to arrive gets the same one as no object at all.
 - That visitors are kept out, and who may look after accounts.
 - That no two players or objects in a game have names that read alike.
@@ -80,4 +80,4 @@ For a hosting service, run `stet release --verify --target x86_64-linux-gnu` and
 - STET_BEHIND_PROXY=https says that a proxy in front of it handles TLS. With no proxy, as on a local network, set it to `none`. Passwords and cookies then travel unencrypted.
 - DATA is the folder that it saves in, which has to be on a disk that lasts. After the first start, set DATA_THERE=1, so that it won't start empty if that disk is missing. Back it up with `out/backup --from FOLDER --to NEW_FOLDER`, and never with cp.
 - ADMIN_EMAIL and ADMIN_PASSWORD add an admin. Use an address that's yours, since its mail can reset the password. If no admin can sign in, a new address adds another.
-- SMTP is the mail relay's HOST:PORT, and SMTP_LOGIN is user:password@HOST if it needs a login. MAIL_FROM is the sender's address, and SITE_URL is where a mail's links lead. While mail is down or isn't set up, games go on, and each turn's mail is kept and tried again for its day. If the server stops just as the relay takes a mail, that one may be sent twice.
+- SMTP is the mail relay's HOST:PORT, and SMTP_LOGIN is user:password@HOST if it needs a login. MAIL_FROM is the sender's address, and SITE_URL is where a mail's links lead. While mail is down, refused or not set up, games go on, and each turn's mail is kept and tried again for its day. If the server stops just as the relay takes a mail, that one may be sent twice.

@@ -83,12 +83,17 @@ fn queue(edit outbox: Outbox, edit tx: Tx, key: NoticeKey) {
   outbox.remove(key)
 }
 
+// A refusal doesn't reliably say whether it will last, so it's `send` that drops a mail, once its
+// day is up. There's one relay, but each player is paced as a peer of their own, since otherwise
+// some answers to one player's mail would pause everyone's.
 pub fn send_queued() {
+  options = jobs.Options { give_up: :not_ever }
+
   // allow(mass-assignment): A job's JSON is only ever written by `queue`.
-  Mails {}.run_calls(database, :one_peer, job => send(job))
+  Mails {}.run_calls(database, :peer_per_owner, job => send(job), options)
 }
 
-// If this fails, as it does while mail is down or isn't set up, it's called again later.
+// If this fails, as when mail is down, refused or not set up, it's called again later.
 fn send(job: jobs.Job<Notice>) {
   // It looks at no game, so it has no secret to give away.
   claim never uses private_rows.read_as
