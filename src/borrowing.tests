@@ -56,3 +56,64 @@ test "a host is asked before a saved game's list is replaced" with test_tabs {
     expect_borrowed(tab, "Spoon")
   })
 }
+
+table Lender | label: Str {
+  attic      | "The attic"
+  beach      | "The beach"
+  wizard     | "A wizard's sale"
+}
+
+type Word = sock | spoon | shell
+
+// What a host can do to the box. A number is a line's place, and wraps around.
+type Step =
+  | borrow(Lender, agrees: Bool)
+  | add(Word)
+  | remove(u8)
+  | reword(u8)
+  | move_to_end(u8)
+  | clear
+
+fn edited(take lines: List<Text>, step: Step) -> List<Text> {
+  match step {
+    :add(word) => lines.push(word.name)
+    :clear => return [" ", ""]
+    _ if lines.is_empty() => {}
+    :remove(at) => _ = lines.remove(Int(at) % lines.size)
+    :reword(at) => lines[Int(at) % lines.size].add("s")
+    :move_to_end(at) => lines.push(lines.remove(Int(at) % lines.size))
+    :borrow(_, _) => {}
+  }
+
+  lines
+}
+
+test "the box only loses what the host typed if they agree, and they aren't asked otherwise" (
+  steps: List<Step>,
+) with test_tabs {
+  play(() => {
+    tab = joined("ann").open_tab("/new")
+    lent = Lender.all.map(lender => {
+      tab.click(lender.label)
+      tab.value(box)
+    })
+
+    for step in steps + [:borrow(:beach, agrees: false)] {
+      before = tab.value(box)
+      :borrow(lender, agrees) = step else {
+        tab.type(box, edited(before.lines().map(line => Text(line)), step).join("\n"))
+        continue
+      }
+
+      is_own = not before.is_blank() and not lent.has(before)
+      tab.click(lender.label)
+      expect tab.is_visible(question) == is_own
+      if is_own {
+        expect tab.value(box) == before
+        tab.click(if agrees { "Replace it" } else { "Keep mine" })
+      }
+
+      expect tab.value(box) == if is_own and not agrees { before } else { lent[Int(lender)] }
+    }
+  })
+}
