@@ -11,6 +11,7 @@ Who may see and do what:
 - Only a game's players can see it or act in it. Staff and admins look after accounts, and have no say in games.
 - Whoever has a game's invitation can see its name, its host and how many have joined, and can take a seat until the deal. Nobody is seated by someone else, or has two seats.
 - Only the host can edit a game, remove a player, call the game off or deal, and only before the deal.
+- Borrowing a list never replaces what the host typed without their say.
 - Nobody else sees or changes your hunches.
 - A turn's mail is tried until the relay takes it or the player's day is up.
 - No mail tells anyone anything about a value or a hunch, even by being sent. Nor does one have another player's address.
@@ -37,6 +38,7 @@ The game:
 
 ## Other rules
 - A game has 2 to 8 players and 4 to 40 objects, no two with names that read alike. Values are whole numbers from 1 to 20.
+- Before a borrowed list replaces what's in the box, the host is asked "Replace your list?", with "Replace it" and "Keep mine". They aren't asked if the box is blank, or has one of the three lists unchanged. Blank lines and spaces around a name aren't a change, but a new order is.
 - One player may value two objects alike.
 - The deal picks two objects for each player at random, and up to six more if there's a barrow. Any others sit the game out.
 - A turn is one offer, of one object for one, or one swap with the barrow, or a pass. A swap that's already on offer can't be offered again.

@@ -60,6 +60,7 @@ The proofs take Stet's store, sign-in and random numbers on trust. They say noth
 - That no two players or objects in a game have names that read alike.
 - All that the page shows, including long names, those that run right to left, and the order and folding of the objects that sit out.
 - That no button makes a move in the second after a rival's move (src/late_clicks.tests).
+- That the host is asked before a borrowed list replaces their own.
 - Races, stale screens, lost replies, crashes and restarts.
 
 Nothing stops a rival from telling you your values, or someone from taking a second seat with a second account, so the host should look at who has joined before dealing. A turn's time runs on while the server is down.

@@ -46,6 +46,7 @@ test "a host edits a game, and then calls it off" with scenarios, test_tabs {
     tab = ann.open_tab("/games/{ann.send(Server.hosting.create(attic))}")
     tab.click("Edit")
     tab.click(each("The attic", "The beach", "A wizard's sale"))
+    tab.click("Replace it")
     tab.type("Pace", "relaxed")
     tab.click("Save")
     expect tab.count(css(".heap li")) == 16 and tab.is_visible("Now and then, a day a turn")

@@ -12,6 +12,14 @@ table Sample | label: Str        | objects: Str {
   wizard     | "A wizard's sale" | "Crystal ball, Broom, Bent wand, Toad, Spell book, Owl, Potion, Dragon egg, Mirror, Hourglass, Cursed ring, Scroll, Mushroom, Lantern, Crown, Telescope"
 }
 
+fn Sample.list(self) -> Text { @objects.replace(", ", "\n") }
+
+// Whether the box has anything that borrowing a list couldn't bring back.
+fn is_hosts_own(typed: Str) -> Bool {
+  lines = typed_lines(typed)
+  not lines.is_empty() and Sample.all.all(sample => lines != typed_lines(sample.list()))
+}
+
 view NewGameScreen() at "/new" in Shell {
   var draft = Draft<Setup>.blank()
 
@@ -81,6 +89,20 @@ view EditGameScreen(id: Text) at "/games/{id}/edit" in Shell {
 }
 
 view SetupFields(edit draft: Draft<Setup>) {
+  action borrow(sample: Sample) {
+    skip if running
+
+    if not is_hosts_own(@draft.objects.text())
+        or await dialog.confirm(
+          "Replace your list?",
+          accept: "Replace it",
+          decline: "Keep mine",
+          is_destructive: true,
+        ) {
+      @draft.objects.set(sample.list())
+    }
+  }
+
   <Field
     label="Name of the game"
     value={edit @draft.title}
@@ -99,13 +121,7 @@ view SetupFields(edit draft: Draft<Setup>) {
   <div class="row">
     <span class="muted">"Or borrow a list from"</span>
     for sample in Sample.all {
-      <button
-        type="button"
-        class="small"
-        on.click={@draft.objects.set(sample.objects.replace(", ", "\n"))}
-      >
-        {sample.label}
-      </button>
+      <button type="button" class="small" on.click={borrow(sample)}>{sample.label}</button>
     }
   </div>
   <label>
