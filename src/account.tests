@@ -9,15 +9,20 @@ import ./people { invited }
 // `Server.FILE.NAME(…)` makes the call that the page would. A client's `send` sends it and returns
 // the result, or fails as it would on the page. `post_call` returns the whole reply.
 pub fn joined(name: Str, surname: Str = "") -> TestClient {
-  if not anyone_may_join { return invited(name).0 }
-  since = checkpoint()
-  _ = post_join(name, none, surname)
-  as_user(name).with_login(post_join(name, mailed_code(name, since), surname))
+  joined_as("{name} {surname}".trim(), name)
 }
 
-fn post_join(name: Str, code: Text?, surname: Str = "") -> Reply {
-  full_name = Text("{name} {surname}".trim())
-  anonymous().post_call(Server.account.join(full_name, "{name}@example.com", "a-password", code))
+// `name` is the start of their address.
+pub fn joined_as(full_name: Str, name: Str) -> TestClient {
+  if not anyone_may_join { return invited(name).0 }
+  since = checkpoint()
+  _ = post_join(name, none, full_name)
+  as_user(name).with_login(post_join(name, mailed_code(name, since), full_name))
+}
+
+fn post_join(name: Str, code: Text?, full_name: Str? = none) -> Reply {
+  shown = Text(full_name else name)
+  anonymous().post_call(Server.account.join(shown, "{name}@example.com", "a-password", code))
 }
 
 // Returns the code in the newest mail to them, which starts with that or with a link that ends in
