@@ -59,3 +59,22 @@ fn alike_names(count: Size, size: Size, place: Size, letter: Str) -> List<Text> 
 test "so do seven whose names have 100 letters, and differ only in the 50th" with test_tabs {
   play(() => check_headings(alike_names(7, 100, 49, "n")))
 }
+
+type RivalCount = Int where 1 <= it <= 7
+type NameSize = Int where 1 <= it <= 100
+
+table Script    | letter: Str {
+  narrow        | "n"
+  wide          | "W"
+  right_to_left | "ש"
+}
+
+test "every heading says whose it is, for any number of players and any length of name" (
+  count: RivalCount,
+  size: NameSize,
+  place: u8,
+  script: Script,
+) with test_tabs {
+  set_time_limit(3m)
+  play(() => check_headings(alike_names(count, size, Int(place) % size, script.letter)))
+}
