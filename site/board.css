@@ -106,16 +106,18 @@
 
 .price-list :is(th, td) { padding: .25rem .4rem }
 .price-list .named { display: block; width: max-content; max-width: min(11rem, 30vw); white-space: normal }
-.price-list.crowded th { vertical-align: bottom }
+/* A heading wraps and is never cut short, since names may differ anywhere. */
+.price-list th { vertical-align: bottom }
+.price-list th button { height: auto }
+.price-list th span { inline-size: max-content; max-inline-size: min(11rem, 30vw); line-height: 1.3; white-space: normal }
 .price-list.crowded th:nth-child(n + 3) button {
-  width: 2.5rem;
-  height: auto;
-  max-height: 9rem;
+  min-width: 2.5rem;
+  max-width: none;
   margin: 0;
   padding: 0;
-  overflow: hidden;
   writing-mode: sideways-lr;
 }
+.price-list.crowded th:nth-child(n + 3) span { max-inline-size: 12rem }
 .price {
   display: inline-block;
   width: 2.5rem;
