@@ -58,7 +58,7 @@ The game:
 - A game counts toward its host's 30 for exactly 24 hours from when they started it, even if it's a rematch or is called off. Games from before the limit don't count. One more is refused, nothing is saved, and what was typed stays in the form. Taking a seat, editing, dealing and playing are never limited.
 - A hunch is junk (1 to 7), decent (8 to 13) or treasure (14 to 20). It can be changed until the end, and doesn't count toward the score.
 - Every player sees every offer and its answer.
-- In the list of values, each rival's heading has their whole name.
+- In the list of values, each rival's heading has their whole name, and a shape that's also on their stall and their standing, and on nobody else's.
 - For a second after a rival's move is shown, every button that makes a move waits: offering, swapping with the barrow, passing, accepting, refusing, withdrawing, skipping and ending the last call. It looks unavailable and keeps the keyboard's focus. A click, tap or key in that second makes no move, then or later, and nor does a click or tap that begins in it.
 - The deal and a skip start that wait too, whoever made them. Your other moves don't, and nor does picking objects, a hunch or loading the page.
 

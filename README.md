@@ -58,7 +58,7 @@ The proofs take Stet's store, sign-in and random numbers on trust. They say noth
 - The words of each refusal, and that an object that's yet to arrive gets the same one as no object at all.
 - That visitors are kept out, and who may look after accounts.
 - That no two players or objects in a game have names that read alike.
-- All that the page shows, including long names, those that run right to left, and the order and folding of the objects that sit out.
+- All that the page shows, including long names, those that run right to left, whose each column of values is, and the order and folding of the objects that sit out.
 - That no button makes a move in the second after a rival's move (src/late_clicks.tests).
 - That the host is asked before a borrowed list replaces their own.
 - Races, stale screens, lost replies, crashes and restarts.

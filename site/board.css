@@ -109,7 +109,7 @@
 /* A heading wraps and is never cut short, since names may differ anywhere. */
 .price-list th { vertical-align: bottom }
 .price-list th button { height: auto }
-.price-list th span { inline-size: max-content; max-inline-size: min(11rem, 30vw); line-height: 1.3; white-space: normal }
+.price-list th span { inline-size: max-content; max-inline-size: min(11rem, 30vw); line-height: 1.3; text-align: start; white-space: normal }
 .price-list.crowded th:nth-child(n + 3) button {
   min-width: 2.5rem;
   max-width: none;

@@ -45,6 +45,16 @@ form.card { max-width: none }
 .named { font-weight: 600 }
 .named .picture { margin-inline-end: .3em }
 
+/* A screen reader has the whole name, so it skips the shape, in browsers that know how. */
+[data-token]::before {
+  content: attr(data-token);
+  content: attr(data-token) / "";
+  color: var(--primary);
+  font: 1.1rem / 1 var(--font-sans);
+  writing-mode: horizontal-tb;
+}
+h2[data-token]::before { margin-inline-end: .3rem }
+
 .how-to-play {
   display: grid;
   grid-template-columns: repeat(auto-fit, minmax(min(24rem, 100%), 1fr));

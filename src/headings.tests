@@ -18,7 +18,9 @@ fn expect_clear_headings(tab: BrowserTab, rivals: [Text], section: Str) {
   pinned = tab.bounding_box(css("th:first-child"))
   room = tab.bounding_box(css(".pin-first")).width - pinned.width
   for name in rivals {
-    expect tab.count(css(section, text: name)) == 1
+    token = tab.attribute(css("th button", text: name), "data-token") else panic("it has no shape")
+    expect tab.texts(css("{section}[data-token='{token}']")) == [copy name]
+
     heading = tab.bounding_box(css("th span", text: name))
     expect heading.width * heading.height >= F64(name.char_count()) * letter_area
     expect heading.width <= room

@@ -6,6 +6,7 @@ import ../../share/board { Board }
 import ../../share/terms { hunch_legend, max_value, the_barrow }
 import ./hunch_views { HunchMark, HunchPicker }
 import ./pictures { Named }
+import ./wording { token }
 
 data Line { object: Size, name: Text }
 
@@ -38,6 +39,14 @@ pub view PriceList(game: Board) {
       </p>
     </hgroup>
     <data_table.Table table={@table} label="Values" cards={false} class="pin-first">
+      view header(index, column) {
+        <data_table.Header
+          table={@table}
+          index={index}
+          column={column}
+          data-token={if seat_of(column.field) is some(seat) { token(game, seat) } else { none }}
+        />
+      }
       view cell(line, field) {
         if seat_of(field) is some(seat) {
           <Price game={game} seat={seat} object={line.object}/>

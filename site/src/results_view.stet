@@ -11,7 +11,7 @@ import ./hunch_views { HunchTally }
 import ./pictures { Named }
 import ./price_list { PriceList }
 import ./sitting_out_view { SittingOutView }
-import ./wording { figure, signed }
+import ./wording { figure, signed, token }
 
 pub view ResultsView(game: Board, edit is_sitting_out_open: Bool) {
   <title>{game.title}</title>
@@ -74,7 +74,7 @@ view StandingRow(game: Board, standing: Standing) {
     <span class="place">{standing.place}</span>
     <div class="row">
       <Avatar name={game.players[standing.seat].name}/>
-      <h2>{game.who(standing.seat)}</h2>
+      <h2 data-token={token(game, standing.seat)}>{game.who(standing.seat)}</h2>
     </div>
     <p class="final-score">
       <small>"{signed(standing.score - standing.opening_score)} by trading"</small>

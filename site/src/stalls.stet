@@ -4,7 +4,7 @@ import avatar { Avatar }
 import ../../share/board { Board }
 import ../../share/terms { Swap, barrow_swaps_left, the_barrow }
 import ./pictures { Picture }
-import ./wording { figure, signed }
+import ./wording { figure, signed, token }
 
 // The objects that a player has picked for their next swap. The wanted one comes with its holder.
 pub data Picks { given: Size? = none, wanted: (Size, Size)? = none }
@@ -32,7 +32,7 @@ pub view Stalls(game: Board, edit picks: Picks) {
       <li class="stall" class.mine={seat == game.my_seat} class.moving={game.mover == seat}>
         <header>
           <Avatar name={game.players[seat].name}/>
-          <h2>{game.who(seat)}</h2>
+          <h2 data-token={token(game, seat)}>{game.who(seat)}</h2>
           <span class="score">"Total " <strong>{figure(game.score(seat))}</strong></span>
         </header>
         for object in game.hand(seat) {

@@ -1,4 +1,16 @@
 // Small pieces of text that several views share.
+import ../../share/board { Board }
+import ../../share/setup { max_players }
+
+const tokens: List<Text> = ["●", "▲", "■", "◆", "★", "♣", "✚", "♥"]
+
+expect Set.of(tokens).size == max_players
+
+// The shape that goes with a rival's name on their stall, their standing and their column of
+// values, so that those can be matched however alike two names are.
+pub fn token(game: Board, seat: Size) -> Text? {
+  if seat == game.my_seat { none } else { tokens[seat] }
+}
 
 pub fn figure(number: Int?) -> Text {
   if number is some(known) { "{known}" } else { "?" }
