@@ -1,7 +1,7 @@
 # Notes
 
 ## Open questions
-- Should the objects that sit a game out be named while others are still to come on the barrow? The ticket "Say which objects sit the game out" makes no exception for that. But everyone saw the whole collection in the lobby, so the names would give away which objects are to come, against a rule below that the ticket doesn't mention. The rule is kept: until the last object arrives, as round 5 begins, the section has only their number. Naming them sooner means giving that rule up.
+None.
 
 ## Rules that always hold
 Who may see and do what:
@@ -74,7 +74,7 @@ The barrow:
 
 Objects that sit out:
 - Under the list of values, on the board and in the results, "Sitting this game out (4)" has the objects that the deal left out, with their pictures, in alphabetical order. If it left none out, there's no section. Games that were dealt before the section existed have it too.
-- While any object is still to come on the barrow, the section has their number, and says when they'll be named. One that's left on the barrow is in the game, and isn't listed.
+- While any object is still to come on the barrow, the section has their number, and says when they'll be named, since their names would give away what's to come. One that's left on the barrow is in the game, and isn't listed.
 - Every player sees the same there. It's folded shut when the game is opened, and stays as the player left it through every move, including the one that brings up the results.
 - They have no values or hunches, and can't be picked. A move or a hunch that names one is refused as if it named no object at all.
 
