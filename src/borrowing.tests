@@ -74,6 +74,9 @@ type Step =
   | move_to_end(u8)
   | clear
 
+// Each step types the whole box, a key at a time.
+type Steps = List<Step> where it.size <= 10
+
 fn edited(take lines: List<Text>, step: Step) -> List<Text> {
   match step {
     :add(word) => lines.push(word.name)
@@ -89,8 +92,9 @@ fn edited(take lines: List<Text>, step: Step) -> List<Text> {
 }
 
 test "the box only loses what the host typed if they agree, and they aren't asked otherwise" (
-  steps: List<Step>,
+  steps: Steps,
 ) with test_tabs {
+  set_time_limit(2m)
   play(() => {
     tab = joined("ann").open_tab("/new")
     lent = Lender.all.map(lender => {

@@ -14,16 +14,21 @@ const letter_area = 5.5 * 18.0
 
 // `section` matches the name on each stall or standing.
 fn expect_clear_headings(tab: BrowserTab, rivals: [Text], section: Str) {
-  expect not tab.overflows_horizontally(css("html, th, th span"))
-  pinned = tab.bounding_box(css("th:first-child"))
-  room = tab.bounding_box(css(".pin-first")).width - pinned.width
   for name in rivals {
     token = tab.attribute(css("th button", text: name), "data-token") else panic("it has no shape")
     expect tab.texts(css("{section}[data-token='{token}']")) == [copy name]
+  }
 
-    heading = tab.bounding_box(css("th span", text: name))
-    expect heading.width * heading.height >= F64(name.char_count()) * letter_area
-    expect heading.width <= room
+  for width in [390, 1280] {
+    tab.resize(width, 800)
+    expect not tab.overflows_horizontally(css("html, th, th span"))
+    pinned = tab.bounding_box(css("th:first-child"))
+    room = tab.bounding_box(css(".pin-first")).width - pinned.width
+    for name in rivals {
+      heading = tab.bounding_box(css("th span", text: name))
+      expect heading.width * heading.height >= F64(name.char_count()) * letter_area
+      expect heading.width <= room
+    }
   }
 }
 
@@ -34,7 +39,6 @@ fn check_headings(rivals: [Text]) {
   party = dealt_to([copy ann] + others, with_objects(16))
   shown_names = party.names().filter(name => name != "Ann")
   tab = ann.open_tab("/games/{party.id}")
-  tab.resize(each(390, 1280), 800)
   expect_clear_headings(tab, shown_names, ".stall h2")
 
   party.pass_to_the_end()
