@@ -82,5 +82,6 @@ Mail about a game:
 - At a day a turn, a player gets one mail when their turn begins, whether by the deal, an offer, a swap with the barrow, a pass or a skip. It names the game, says that they have a day to take their turn, and links to the board.
 - When the last call begins, each player with an open offer to answer gets one such mail, however many offers wait.
 - Nothing else sends one, such as a move that's refused or repeated. At two minutes a turn, nobody is mailed.
-- A move goes through even if mail is down or isn't set up. Whatever the relay answers, its mail is tried again, within about ten minutes of each refusal, until the player's day is up, and is then dropped. One player's refused mail holds up nobody else's. It may come after they've moved, so it gives the deadline, in UTC.
+- A move goes through even if mail is down or isn't set up. Whatever the relay answers, its mail is tried again, within about ten minutes of each refusal, until the player's day is up, and is then dropped. It may come after they've moved, so it gives the deadline, in UTC.
+- One player's refused mail holds up nobody else's.
 - A player whose account has been disabled isn't mailed.
