@@ -157,3 +157,22 @@ test "the rules on the page explain the barrow" with test_tabs {
     expect tab.is_visible("If there's a barrow, you can swap with it three times.")
   })
 }
+
+test "a player is only told to pick from the barrow while they can swap with it" with test_tabs {
+  play_stacked(() => {
+    party = stacked_party()
+    anns = party.tab(0)
+    without_barrow = "Pick one of your objects and one of a rival's."
+    expect anns.is_visible(without_barrow)
+    for (turn, given, taken) in [(6, spoon, globe), (9, globe, lamp), (12, lamp, spoon)] {
+      party.pass_until(turn)
+      wait(2s)
+      expect anns.is_visible("Pick one of your objects, and one of a rival's or the barrow's.")
+      party.swap_with_barrow(given, taken)
+    }
+
+    party.pass_until(15)
+    wait(2s)
+    expect anns.is_visible(without_barrow)
+  })
+}

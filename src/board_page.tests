@@ -3,9 +3,10 @@ import test_tabs { css }
 import server/scenarios { becomes_true, wait }
 import ./account { joined }
 import ./hosting { hosted }
-import ./main { play }
+import ./main { play, play_stacked }
 import ./party { party_of_three }
 import ./seating
+import ./stacked_deal { stacked_party }
 import ./trading
 
 with scenarios
@@ -86,5 +87,25 @@ test "the ledger has every turn and what came of it, newest first" with test_tab
       "{names[1]} offered {names[2]}", "Accepted", "{objects[2]} for {objects[4]}",
       "You offered {names[1]}", "Lapsed", "{objects[0]} for {objects[2]}",
     ]
+  })
+}
+
+test "the values stay sorted as objects arrive, and your own only sort at the end" with test_tabs {
+  play_stacked(() => {
+    party = stacked_party()
+    anns = party.tab(0)
+    for _ in 0..2 { anns.click(css("th button", text: "Bo")) }
+    expect anns.texts(css(".price-list .named"))
+      == ["Candle", "Umbrella", "Kite", "Spoon", "Bicycle", "Teapot"]
+
+    party.pass_until(6)
+    wait(2s)
+    expect anns.texts(css(".price-list .named"))
+      == ["Candle", "Lamp", "Umbrella", "Kite", "Spoon", "Globe", "Bicycle", "Teapot"]
+    expect anns.texts(css("th button")) == ["Object", "Bo", "Cy"]
+
+    party.pass_to_the_end()
+    wait(2s)
+    expect anns.texts(css("th button")) == ["Object", "You", "Bo", "Cy"]
   })
 }

@@ -57,6 +57,21 @@ test "a host is asked before a saved game's list is replaced" with test_tabs {
   })
 }
 
+test "spaces and blank lines don't make a list the host's own, but a new order does"
+    with test_tabs {
+  play(() => {
+    tab = joined("ann").open_tab("/new")
+    tab.click("The attic")
+    tab.type(box, tab.value(box).replace("Spoon\n", " Spoon \n\n"))
+    tab.click("The beach")
+    expect_borrowed(tab, "Shell")
+
+    tab.type(box, tab.value(box).replace("Shell\nBucket", "Bucket\nShell"))
+    tab.click("The attic")
+    expect tab.is_visible(question)
+  })
+}
+
 table Lender | label: Str {
   attic      | "The attic"
   beach      | "The beach"

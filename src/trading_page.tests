@@ -1,8 +1,10 @@
 // Playing through the page.
 import test_tabs { css }
 import server/scenarios { becomes_true, wait }
-import ./main { play }
+import ../share/terms { Swap }
+import ./main { play, play_stacked }
 import ./party { party_of_three, with_sign }
+import ./stacked_deal { bicycle, spoon, stacked_party, teapot, umbrella }
 import ./trading { in_a_word }
 
 with scenarios
@@ -144,5 +146,37 @@ test "a pick is dropped if that object goes to someone else" with test_tabs {
     expect tab.is_enabled("Offer this swap")
     party.clients[2].send(Server.trading.accept(party.id, turn))
     expect becomes_true(2s, () => tab.is_disabled("Offer this swap"))
+  })
+}
+
+test "ending the last call leaves an offer unanswered, and brings up the results" with test_tabs {
+  play_stacked(() => {
+    party = stacked_party()
+    party.clients[0].send(Server.trading.withdraw(party.id, party.offer(spoon, bicycle)))
+    _ = party.offer(umbrella, teapot)
+    party.pass_to_the_end()
+    anns = party.tab(0)
+    expect anns.is_visible("No turns are left")
+
+    wait(125s)
+    anns.click("End the game now")
+    expect anns.texts(css(".ledger .status")) == ["Unanswered", "Withdrawn"]
+    expect anns.texts(css("h1")) == ["Cy wins"]
+    expect anns.texts(css(".final-score strong")) == ["24", "19", "13"]
+  })
+}
+
+test "a player whose time is up can still make the offer that they picked" with test_tabs {
+  play_stacked(() => {
+    party = stacked_party()
+    anns = party.tab(0)
+    for name in ["Spoon", "Bicycle"] { anns.click(css(".tile-name", text: name)) }
+    wait(125s)
+    expect anns.is_visible("Your time is up, so the others may skip you.")
+
+    anns.click("Offer this swap")
+    expect party.board().open_offers().map(offer => offer.swap)
+      == [Swap { proposer: 0, given: spoon, responder: 1, wanted: bicycle }]
+    expect party.board().skipped_turns.is_empty() and anns.is_visible("Bo's turn")
   })
 }
