@@ -1,5 +1,3 @@
-import ../../share/terms { Outcome }
-
 type Object = Int where 0 <= it <= 5
 
 // Two pairs of these objects are worth the same.
@@ -31,26 +29,6 @@ test "what's foreseen is never wrong" (
 ) {
   foreseen = foresee(swaps.map(((a, b)) => trade(a, b)), given, received)
   expect foreseen is none or foreseen == trade(given, received).verdict
-}
-
-test "a player's trades are from their own side, in the order in which they were accepted" {
-  offers = [
-    Offer {
-      turn: 0,
-      swap: Swap { proposer: 0, given: 0, responder: 1, wanted: 2 },
-      status: :accepted(Outcome { order: 1, for_proposer: :better, for_responder: :equal }),
-    },
-    Offer {
-      turn: 1,
-      swap: Swap { proposer: 1, given: 3, responder: 0, wanted: 1 },
-      status: :accepted(Outcome { order: 0, for_proposer: :equal, for_responder: :worse }),
-    },
-  ]
-  expect trades_by(offers, [], 0) == [
-    Trade { order: 0, given: 1, received: 3, verdict: :worse },
-    Trade { order: 1, given: 0, received: 2, verdict: :better },
-  ]
-  expect trades_by(offers, [], 2).is_empty()
 }
 
 test "an object that comes back in the other hand joins that hand's journey" {

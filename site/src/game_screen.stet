@@ -1,11 +1,11 @@
 // One game.
 import ../../src/games
 import ./board_view { BoardView }
+import ./game_toasts { GameToasts }
 import ./layout { Shell }
 import ./lobby_view { LobbyView }
 import ./move_button { WatchRivals }
 import ./results_view { ResultsView }
-import ./verdicts { Notices }
 
 view GameScreen(id: Text) at "/games/{id}" in Shell {
   live game = await Server.games.show(id)
@@ -17,7 +17,7 @@ view GameScreen(id: Text) at "/games/{id}" in Shell {
   match @game {
     :gathering(lobby) => <LobbyView game={lobby}/>
     :dealt(board) => {
-      <Notices game={board}/>
+      <GameToasts game={board}/>
       if board.phase is :over {
         <ResultsView game={board} is_sitting_out_open={edit @is_sitting_out_open}/>
       } else {

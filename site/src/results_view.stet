@@ -5,7 +5,8 @@ import ../../share/board { Board, dealt_hand }
 import ../../share/standings { Standing, headline, standings_in }
 import ../../src/rematch
 import ../../src/seating
-import ./clues { journey, trades_by }
+import ./barters { trades_by }
+import ./clues { journey }
 import ./history { History }
 import ./hunch_views { HunchTally }
 import ./pictures { Named }
@@ -88,7 +89,7 @@ view StandingRow(game: Board, standing: Standing) {
 
 view Journey(game: Board, seat: Size, start: Size) {
   <ol class="journey">
-    for step, object in journey(trades_by(game.offers, game.barrow_swaps, seat), start) key step {
+    for step, object in journey(trades_by(game, seat), start) key step {
       <li>
         <span><Named name={game.objects[object]}/>" {figure(game.value(seat, object))}"</span>
       </li>

@@ -1,7 +1,8 @@
 // How a swap is shown, whether it's planned, on offer or past.
 import ../../share/board { Board }
 import ../../share/terms { Swap, Verdict, the_barrow }
-import ./clues { foresee, trades_by }
+import ./barters { trades_by }
+import ./clues { foresee }
 import ./pictures { Named }
 import ./wording { signed }
 
@@ -26,8 +27,7 @@ view Gain(game: Board, seat: Size, given: Size, received: Size) {
     <span class="badge" class.success={gain > 0} class.danger={gain < 0}>
       <span><bdi>{game.who(seat)}</bdi>" {signed(gain)}"</span>
     </span>
-  } else if foresee(trades_by(game.offers, game.barrow_swaps, seat), given, received)
-      is some(verdict) {
+  } else if foresee(trades_by(game, seat), given, received) is some(verdict) {
     <VerdictBadge verdict={verdict} prefix="You: "/>
   } else {
     <span class="badge unknown">"You ?"</span>
