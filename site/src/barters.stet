@@ -15,6 +15,13 @@ pub fn barters_in(game: Board) -> List<Barter> {
     + game.barrow_swaps.map(made => Barter.barrow_swap(made))
 }
 
+pub fn Barter.turn(self) -> Size {
+  match self {
+    :offer(offer) => offer.turn
+    :barrow_swap(made) => made.turn
+  }
+}
+
 // It's none if no swap was made, or if this player had no part in it.
 pub fn Barter.trade_by(self, seat: Size) -> Trade? {
   match self {
