@@ -63,10 +63,7 @@ export mutation swap_with_barrow(
   }
 
   access.Sitting { play, seat: own_seat, .. } = access.sitting(db, user, id)
-  play.market.check_barrow_swap(own_seat, turn, given, taken) catch refusal {
-    fail calls.invalid(refusal.message)
-  }
-
+  or_refuse_call(() => play.market.check_barrow_swap(own_seat, turn, given, taken))
   verdict = access.verdict(db, id, user.id, given, taken)
   make_move(edit db, user, tx.now, id, (edit market, seat) => {
     market.swap_with_barrow(seat, turn, given, taken, verdict)
@@ -138,10 +135,7 @@ export mutation accept(user: User, edit db: State, edit tx: Tx, id: Text, turn: 
   }
 
   access.Sitting { game, play, seat: own_seat } = access.sitting(db, user, id)
-  at = play.market.find_to_answer(own_seat, turn) catch refusal {
-    fail calls.invalid(refusal.message)
-  }
-
+  at = or_refuse_call(() => play.market.find_to_answer(own_seat, turn))
   Swap { proposer, given, responder, wanted } = play.market.offers[at].swap
   for_proposer = access.verdict(db, id, game.players[proposer], given, wanted)
   for_responder = access.verdict(db, id, game.players[responder], wanted, given)
@@ -178,11 +172,16 @@ fn make_move(
 ) {
   sitting = access.sitting(db, user, id)
   var play = copy sitting.play
-  move(edit play.market, sitting.seat) catch refusal { fail calls.invalid(refusal.message) }
+  or_refuse_call(() => move(edit play.market, sitting.seat))
   if play.market.turn != sitting.play.market.turn {
     play.turn_began = now
     turn_mail.post(edit db.outbox, id, sitting.game, play)
   }
 
   db.plays.put(id, play)
+}
+
+// If the market refuses this step, the call fails with the market's reason.
+fn or_refuse_call<T>(step: fn() -> T fails Refusal) -> T {
+  step() catch refusal { fail calls.invalid(refusal.message) }
 }
