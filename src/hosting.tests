@@ -1,15 +1,14 @@
 import test_tabs { css }
 import server/scenarios { TestClient, wait }
 import ./account { joined }
+import ./collection { things }
 import ./games
 import ./lobby { Lobby }
 import ./main { play }
 
 pub const attic = Setup { title: "Attic", objects: "Spoon\nKite\nLamp\nBicycle\nGlobe\nTeapot" }
 
-pub fn with_objects(count: Size) -> Setup {
-  Setup { ..attic, objects: List.filled_by(count, number => Text("Thing {number}!")).join("\n") }
-}
+pub fn with_objects(count: Size) -> Setup { Setup { ..attic, objects: things(count) } }
 
 // Sets up a game, and returns what the host sees once the friends have taken their seats.
 pub fn hosted(host: TestClient, friends: [TestClient] = [], chosen: Setup = attic) -> Lobby {

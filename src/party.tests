@@ -18,9 +18,9 @@ pub fn board_of(client: TestClient, id: Str) -> Board {
   shown
 }
 
-pub fn party_of_three(chosen: Setup = attic) -> Party {
-  dealt_to(["Ann", "Bo", "Cy"].map(name => joined(name)), chosen)
-}
+pub fn three_friends() -> List<TestClient> { ["Ann", "Bo", "Cy"].map(name => joined(name)) }
+
+pub fn party_of_three(chosen: Setup = attic) -> Party { dealt_to(three_friends(), chosen) }
 
 pub fn dealt_to(clients: [TestClient], chosen: Setup = attic) -> Party {
   game = hosted(clients[0], clients[1..], chosen)

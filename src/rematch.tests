@@ -6,7 +6,7 @@ import ../share/setup { Setup }
 import ./account { joined }
 import ./dealing
 import ./games
-import ./hosting { attic, lobby_of }
+import ./hosting { lobby_of, with_objects }
 import ./main { play }
 import ./party { dealt_to, party_of_three }
 
@@ -103,8 +103,8 @@ test "a player who can't get a seat starts another rematch, and the first carrie
     with scenarios, test_tabs {
   play(() => {
     (ann, bo, cy) = (joined("Ann"), joined("Bo"), joined("Cy"))
-    things = List.filled_by(16, number => Text("Thing {number}"))
-    party = dealt_to([copy ann, copy bo, copy cy], Setup { ..attic, objects: things.join("\n") })
+    chosen = with_objects(16)
+    party = dealt_to([copy ann, copy bo, copy cy], chosen)
     party.swap(0, 2)
     party.pass_to_the_end()
     [anns_tab, bos_tab, cys_tab] = [ann, bo, cy].map(player => player.open_tab("/games/{party.id}"))
@@ -126,7 +126,8 @@ test "a player who can't get a seat starts another rematch, and the first carrie
 
     bos_tab.click("Start another rematch")
     expect bos_tab.texts(css(".guest")) == ["Bo"] and bos_tab.is_visible("Edit")
-    expect bos_tab.texts(css(".heap li")).sorted() == things.sorted()
+    expect bos_tab.texts(css(".heap li")).sorted()
+      == chosen.objects.lines().map(it => Text(it)).sorted()
     wait(2s)
     for tab in [anns_tab, cys_tab] {
       expect tab.texts(css(".fanfare button")) == ["Join Bo's rematch", "Start another rematch"]

@@ -6,7 +6,7 @@ import ./account { joined }
 import ./hosting { with_objects }
 import ./main { play, play_stacked }
 import ./party { dealt_to, party_of_three }
-import ./stacked_deal { bicycle, globe, object_names, spoon, stacked_party, stacked_party_with }
+import ./stacked_deal { bicycle, globe, object_names, spoon, stacked_party }
 import ./trading
 
 with scenarios
@@ -23,7 +23,7 @@ fn listed(tab: BrowserTab) -> List<Text> { tab.texts(css(".sitting-out li")) }
 test "each player can unfold the objects that sit out, and the rematch has them back"
     with test_tabs {
   play_stacked(() => {
-    party = stacked_party_with(nine_objects)
+    party = party_of_three(nine_objects)
     for turn in [0, 18] {
       party.pass_until(turn)
       for seat in 0..3 {
@@ -46,7 +46,7 @@ test "each player can unfold the objects that sit out, and the rematch has them 
 
 test "the section stays as each player left it, and nothing in it can be picked" with test_tabs {
   play_stacked(() => {
-    party = stacked_party_with(nine_objects)
+    party = party_of_three(nine_objects)
     (bos, cys) = (party.tab(1), party.tab(2))
     bos.click("Sitting this game out (3)")
     offered = party.offer(spoon, bicycle)
@@ -69,7 +69,7 @@ test "the section stays as each player left it, and nothing in it can be picked"
 
 test "the keyboard opens the section and shuts it" with test_tabs {
   play_stacked(() => {
-    (tab, key) = (stacked_party_with(nine_objects).tab(0), each("enter", "space"))
+    (tab, key) = (party_of_three(nine_objects).tab(0), each("enter", "space"))
     tab.press_in("Sitting this game out (3)", key)
     expect is_open(tab)
     tab.press(key)

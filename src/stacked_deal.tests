@@ -1,8 +1,7 @@
 // A deal that's known beforehand, for scenes that run in `play_stacked`. Ann, Bo and Cy play in
 // that order, and the objects are dealt as they're listed.
 import ../share/setup { Pace, Setup }
-import ./account { joined }
-import ./party { Party, dealt_to }
+import ./party { Party, party_of_three }
 
 pub const spoon = 0
 pub const kite = 1
@@ -28,11 +27,7 @@ const prices = [
 ]
 
 pub fn stacked_party(pace: Pace = :live) -> Party {
-  stacked_party_with(Setup { title: "Attic", objects: object_names.replace(" ", "\n"), pace })
-}
-
-pub fn stacked_party_with(chosen: Setup) -> Party {
-  dealt_to(["Ann", "Bo", "Cy"].map(name => joined(name)), chosen)
+  party_of_three(Setup { title: "Attic", objects: object_names.replace(" ", "\n"), pace })
 }
 
 // Each pick is the number that the shuffle passes to `Random.below`, and the answer that it gets.

@@ -4,7 +4,7 @@ import ../share/setup { Pace, Setup }
 import ./account { joined }
 import ./hosting { attic }
 import ./main { play }
-import ./party { dealt_to, party_of_three }
+import ./party { party_of_three }
 
 test "a verdict compares each trader's own two values" with scenarios {
   play(() => {
@@ -107,7 +107,7 @@ test "a turn can be skipped only once its time is up, and two presses skip just 
     with scenarios {
   play(() => {
     (pace, patience) = each((Pace.live, 2m), (Pace.relaxed, 24h))
-    party = dealt_to(["Ann", "Bo", "Cy"].map(name => joined(name)), Setup { ..attic, pace })
+    party = party_of_three(Setup { ..attic, pace })
     skipping = Server.trading.move_on(party.id, 0)
     wait(patience - 5s)
     expect party.clients[1].send(skipping) fails e and e.message == "Their time isn't up yet."

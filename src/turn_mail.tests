@@ -5,17 +5,17 @@ import server/scenarios {
   set_peer, set_peer_behavior, start, wait,
 }
 import ../share/setup { Pace, Setup, Title }
-import ./account { joined, signed_in }
+import ./account { signed_in }
 import ./hosting { attic }
 import ./main { play, play_stacked }
-import ./party { Party, dealt_to }
+import ./party { Party, dealt_to, three_friends }
 import ./people
 import ./trading
 import ./hunches
 
 // Deals a game to three, and returns a checkpoint from just before that.
 fn slow_party(pace: Pace = :relaxed, title: Title = "Attic") -> (Party, Checkpoint) {
-  clients = ["ann", "bo", "cy"].map(name => joined(name))
+  clients = three_friends()
   since = checkpoint()
   (dealt_to(clients, Setup { ..attic, pace, title }), since)
 }
@@ -172,7 +172,7 @@ test "a mail that's held up for the whole of its day isn't sent" with scenarios 
 
 test "a mail that the relay refuses comes once it's put right" with scenarios {
   play(() => {
-    clients = ["ann", "bo", "cy"].map(name => joined(name))
+    clients = three_friends()
     set_peer("smtp", :status(each(550, 552)))
     party = dealt_to(clients, Setup { ..attic, pace: :relaxed })
     wait(30m)
@@ -189,13 +189,13 @@ test "a mail that the relay refuses comes once it's put right" with scenarios {
 }
 
 fn answer_for_ann(response: PeerResponse) {
-  set_peer_behavior("smtp", Behavior { response, path: "ann@example.com" })
+  set_peer_behavior("smtp", Behavior { response, path: "Ann@example.com" })
 }
 
 test "a mail that's always refused holds up no other, and is tried for just its day"
     with scenarios {
   play_stacked(() => {
-    clients = ["ann", "bo", "cy"].map(name => joined(name))
+    clients = three_friends()
     answer_for_ann(:status(550))
     since = checkpoint()
     party = dealt_to(clients, Setup { ..attic, pace: :relaxed })
@@ -206,7 +206,7 @@ test "a mail that's always refused holds up no other, and is tried for just its 
     wait(23h + 34m)
     last_quarter = checkpoint()
     wait(15m + 40s)
-    expect not last_quarter.outgoing_calls("RCPT ann@example.com").is_empty()
+    expect not last_quarter.outgoing_calls("RCPT Ann@example.com").is_empty()
     day_after = checkpoint()
     wait(24h)
     expect day_after.outgoing_calls("").is_empty()
@@ -219,7 +219,7 @@ test "whatever the relay answers, each mail is tried until it's taken, and holds
     with scenarios {
   set_time_limit(3m)
   play_stacked(() => {
-    clients = ["ann", "bo", "cy"].map(name => joined(name))
+    clients = three_friends()
     answer_for_ann(:status(each(400, 500) + each(0..60)))
     since = checkpoint()
     parties = List.filled_by(12, _ => dealt_to(clients, Setup { ..attic, pace: :relaxed }))
