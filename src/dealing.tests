@@ -3,12 +3,12 @@ import server/backend { fake_user }
 import server/private_rows
 import server/saved_state
 import server/scenarios
-import ../share/setup { ObjectName, Pace, Setup }
+import ../share/setup { Pace, Setup }
 import ./account { joined }
 import ./hosting { attic, hosted }
 import ./main { play }
 import ./seating
-import ./state { Game }
+import ./state { Game, numbered_game }
 
 // Runs the real deal without a server, which is quick enough to do many times. The game's id is
 // "game", and its players and objects are named "0", "1" and so on.
@@ -18,16 +18,7 @@ pub fn dealt_state(
   pace: Pace = :live,
   wants_barrow: Bool = true,
 ) -> State {
-  game = Game {
-    title: "Attic",
-    host_id: "0",
-    code: "CODE",
-    pace,
-    objects: List.filled_by(objects, number => ObjectName("{number}")),
-    players: List.filled_by(players, number => "{number}"),
-    wants_barrow,
-  }
-
+  game = Game { ..numbered_game(players, objects), pace, wants_barrow }
   var db = State {}, tx = saved_state.fake_tx("0", Moment.epoch())
   db.games.put("game", game)
   host = fake_user("0")
@@ -120,15 +111,7 @@ test "every size of table is dealt, with just enough objects or with the most" {
 // A row that was saved before there were barrows is read with the defaults that this one has.
 test "a game from before the barrow has the box unticked, and only gets one if its host ticks it" {
   var db = State {}, tx = saved_state.fake_tx("0", Moment.epoch())
-  db.games.put("game", Game {
-    title: "Attic",
-    host_id: "0",
-    code: "CODE",
-    pace: :live,
-    objects: List.filled_by(16, number => ObjectName("{number}")),
-    players: ["0", "1"],
-  })
-
+  db.games.put("game", numbered_game(players: 2, objects: 16))
   (host, is_ticked) = (fake_user("0"), each(true, false))
   shown = hosting.current_setup(host, db, "game")
   expect not shown.wants_barrow

@@ -1,17 +1,11 @@
+import ./state { numbered_game }
+
 // The names shown for players whose ids are in this order, once they're seated in the opposite one.
 fn shown(typed: [Str]) -> List<Text> {
   var db = State {}
   ids = List.filled_by(typed.size, at => Text("{at}"))
   for at, name in typed { db.names.put(ids[at], name) }
-  game = Game {
-    title: "Attic",
-    host_id: "0",
-    code: "",
-    pace: :live,
-    objects: [],
-    players: ids.reversed(),
-  }
-
+  game = Game { ..numbered_game(players: typed.size, objects: 0), players: ids.reversed() }
   ids.map(id => player_name(db, game, id))
 }
 

@@ -3,7 +3,7 @@ import server/backend { fake_user }
 import server/private_rows { Private }
 import server/scenarios
 import ../share/board { SittingOut }
-import ../share/setup { ObjectName, Setup }
+import ../share/setup { Setup }
 import ../share/terms { Value }
 import ./games
 import ./hosting { with_objects }
@@ -12,7 +12,7 @@ import ./main { play, play_stacked }
 import ./market { Market }
 import ./party { party_of_three }
 import ./stacked_deal { globe, spoon, stacked_party }
-import ./state { Game, Play, State }
+import ./state { Play, State, numbered_game }
 import ./trading
 
 with scenarios
@@ -64,14 +64,7 @@ test "a game that was finished before there was a section lists them, and keeps 
   var db = State {}, market = Market(3)
   for turn in 0..18 { market.pass(turn % 3, turn) }
   db.plays.put("game", Play { market, turn_began: Moment.epoch() })
-  db.games.put("game", Game {
-    title: "Attic",
-    host_id: "0",
-    code: "CODE",
-    pace: :live,
-    objects: List.filled_by(10, number => ObjectName("{number}")),
-    players: ["0", "1", "2"],
-  })
+  db.games.put("game", numbered_game(players: 3, objects: 10))
 
   values: List<List<Value>> = [[4, 9, 18, 1, 13, 7], [10, 12, 5, 14, 3, 20], [7, 2, 11, 6, 16, 8]]
   for seat, own in values { db.values.put(("game", "{seat}"), Private("{seat}", own)) }

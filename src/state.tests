@@ -3,15 +3,21 @@
 
 import ./market { Refusal, offer_now, pass_to_the_end }
 
-fn anns_game(code: Str, take players: List<Text> = ["ann", "bo"]) -> Game {
+// Its players and objects are named "0", "1" and so on, and "0" hosts it. It sets only the fields
+// that the first release saved, so it also stands for a game from before the barrow.
+pub fn numbered_game(players: Size, objects: Size) -> Game {
   Game {
     title: "Attic",
-    host_id: "ann",
-    code,
+    host_id: "0",
+    code: "CODE",
     pace: :live,
-    objects: ["Spoon", "Kite", "Lamp", "Bicycle"],
-    players,
+    objects: List.filled_by(objects, number => ObjectName("{number}")),
+    players: List.filled_by(players, number => "{number}"),
   }
+}
+
+fn anns_game(code: Str, take players: List<Text> = ["ann", "bo"]) -> Game {
+  Game { ..numbered_game(2, 4), host_id: "ann", code, players }
 }
 
 // Ann hosts three games with Bo. One is gathering, one has just been dealt, and one is over.
@@ -26,31 +32,45 @@ fn sample_state() -> State {
 
 fn opening_play() -> Play { Play { market: Market(2), turn_began: Moment.epoch() } }
 
-// Returns whether the rules let `user_id` make this edit.
-fn is_allowed(user_id: Str, role: Int = 0, make_edit: fn(edit State)) -> Bool {
-  before = sample_state()
-  var after = copy before, tx = saved_state.fake_tx(user_id, Moment.epoch(), role)
+// Has `user_id` make an edit, `waited` after the epoch. Returns the name of the first rule that it
+// breaks, or "allowed".
+fn ruling(
+  user_id: Str,
+  before: State,
+  waited: Duration = 0s,
+  role: Int = 0,
+  make_edit: fn(edit State),
+) -> Text {
+  var after = copy before, tx = saved_state.fake_tx(user_id, Moment.epoch() + waited, role)
   make_edit(edit after)
   saved_state.run_rules(before, after, edit tx)
-  tx.broken_rule is none  // It's an Error, whose text() is the rule's message, or else its name.
+  tx.broken_rule.map(rule => Text(rule.text())) else "allowed"
 }
 
-// Has `user_id` change a game's market, `waited` after its turn began. Several rules are about
-// that, so this returns the name of the first that's broken, or "allowed".
-fn ruling(
+// Returns whether the rules let `user_id` make this edit to the sample.
+fn is_allowed(user_id: Str, role: Int = 0, make_edit: fn(edit State)) -> Bool {
+  ruling(user_id, sample_state(), role: role, make_edit) == "allowed"
+}
+
+// The sample, with this market in the game that has been dealt.
+fn sample_with(market: Market, pace: Pace = :live) -> State {
+  var sample = sample_state()
+  sample.games.put("dealt", Game { ..anns_game("dealt"), pace })
+  sample.plays.put("dealt", Play { ..opening_play(), market })
+  sample
+}
+
+// Has `user_id` change that game's market, `waited` after its turn began.
+fn move_ruling(
   user_id: Str,
   was: Market,
   now: Market,
   waited: Duration = 0s,
   restarts_clock: Bool? = none,
 ) -> Text {
-  var before = sample_state(), tx = saved_state.fake_tx(user_id, Moment.epoch() + waited)
-  before.plays.put("dealt", Play { market: was, turn_began: Moment.epoch() })
-  var after = copy before, moved = Play { market: now, turn_began: Moment.epoch() }
-  if restarts_clock else (now.turn != was.turn) { moved.turn_began = tx.now }
-  after.plays.put("dealt", moved)
-  saved_state.run_rules(before, after, edit tx)
-  tx.broken_rule.map(rule => Text(rule.text())) else "allowed"
+  var moved = Play { ..opening_play(), market: now }
+  if restarts_clock else (now.turn != was.turn) { moved.turn_began += waited }
+  ruling(user_id, sample_with(was), waited, db => db.plays.put("dealt", moved))
 }
 
 fn market_after(start: Market, move: fn(edit Market) fails Refusal) -> Market {
@@ -100,18 +120,14 @@ test "each new game is counted, and its host has no more than 30 that count" {
 }
 
 test "a game counts for a full 24 hours" {
-  waited = each(24h - 1ms, 24h)
-  var before = sample_state(), tx = saved_state.fake_tx("ann", Moment.epoch() + waited)
+  (waited, forgets_all) = (each(24h - 1ms, 24h), each(true, false))
+  var before = sample_state()
   before.starts.put("ann", starts(["gathering", "dealt"]))
-  var after = copy before
-  if each(true, false) {
-    after.starts.remove("ann")
-  } else {
-    after.starts.put("ann", starts(["dealt"]))
-  }
+  forgetting = ruling("ann", before, waited, db => {
+    if forgets_all { db.starts.remove("ann") } else { db.starts.put("ann", starts(["dealt"])) }
+  })
 
-  saved_state.run_rules(before, after, edit tx)
-  expect (tx.broken_rule is none) == (waited == 24h)
+  expect (forgetting == "allowed") == (waited == 24h)
 }
 
 test "nobody is seated by someone else, or unseated except by the host" {
@@ -138,42 +154,40 @@ test "the players, objects and values never change after the deal" {
 
 test "only players move, and nobody loses a turn before their time is up" {
   (was, now) = (Market(2), market_after(Market(2), (edit it) => it.pass(0, 0)))
-  expect ruling("ann", was, now) == "allowed"
-  expect ruling("bo", was, now, 119s).starts_with("only players move")
-  expect ruling("bo", was, now, 120s) == "allowed"
-  expect ruling("cy", was, now, 120s).starts_with("only players move")
+  expect move_ruling("ann", was, now) == "allowed"
+  expect move_ruling("bo", was, now, 119s).starts_with("only players move")
+  expect move_ruling("bo", was, now, 120s) == "allowed"
+  expect move_ruling("cy", was, now, 120s).starts_with("only players move")
 }
 
 test "the clock starts with each turn, and not when an offer is answered" {
   was = with_offer()
   passed = market_after(was, (edit it) => it.pass(1, 1))
   refused = market_after(was, (edit it) => it.refuse(1, 0))
-  expect ruling("bo", was, passed, 1m, restarts_clock: true) == "allowed"
-  expect ruling("bo", was, passed, 1m, restarts_clock: false).starts_with("the clock")
-  expect ruling("bo", was, refused, 1m, restarts_clock: false) == "allowed"
-  expect ruling("bo", was, refused, 1m, restarts_clock: true).starts_with("the clock")
+  expect move_ruling("bo", was, passed, 1m, restarts_clock: true) == "allowed"
+  expect move_ruling("bo", was, passed, 1m, restarts_clock: false).starts_with("the clock")
+  expect move_ruling("bo", was, refused, 1m, restarts_clock: false) == "allowed"
+  expect move_ruling("bo", was, refused, 1m, restarts_clock: true).starts_with("the clock")
 }
 
 // Has Ann change the market of a game with Bo, and mail the player in `seat` about it.
 fn may_mail(was: Market, now: Market, seat: Size, pace: Pace = :relaxed) -> Bool {
-  var before = sample_state(), tx = saved_state.fake_tx("ann", Moment.epoch() + 24h)
-  before.games.put("dealt", Game { ..anns_game("dealt"), pace })
-  before.plays.put("dealt", Play { market: was, turn_began: Moment.epoch() })
-  var after = copy before
-  if now != was {
-    after.plays.put("dealt", Play { market: now, turn_began: tx.now })
-  }
+  began = Moment.epoch() + 24h
+  mailing = ruling("ann", sample_with(was, pace), 24h, db => {
+    if now != was {
+      db.plays.put("dealt", Play { market: now, turn_began: began })
+    }
 
-  after.outbox.put(("dealt", now.turn, seat), Notice {
-    player_id: ["ann", "bo"][seat],
-    game_id: "dealt",
-    title: "Attic",
-    is_last_call: now.phase() is :last_call,
-    began: tx.now,
+    db.outbox.put(("dealt", now.turn, seat), Notice {
+      player_id: ["ann", "bo"][seat],
+      game_id: "dealt",
+      title: "Attic",
+      is_last_call: now.phase() is :last_call,
+      began,
+    })
   })
 
-  saved_state.run_rules(before, after, edit tx)
-  tx.broken_rule is none
+  mailing == "allowed"
 }
 
 test "a player is only mailed as a slow game begins to wait for them" {
@@ -191,7 +205,7 @@ test "a player is only mailed as a slow game begins to wait for them" {
 }
 
 test "an offer keeps its terms" {
-  expect ruling(each("ann", "bo"), with_offer(2), with_offer(3)).starts_with("an offer keeps")
+  expect move_ruling(each("ann", "bo"), with_offer(2), with_offer(3)).starts_with("an offer keeps")
 }
 
 test "only the responder answers an offer, only the proposer withdraws it, and nobody reopens it" {
@@ -201,16 +215,16 @@ test "only the responder answers an offer, only the proposer withdraws it, and n
     ("bo", "ann", market_after(was, (edit it) => it.refuse(1, 0))),
     ("ann", "bo", market_after(was, (edit it) => it.withdraw(0, 0))),
   )
-  expect ruling(entitled, was, now) == "allowed"
-  expect ruling(other, was, now, 1h).starts_with("an offer keeps")
-  expect ruling(entitled, now, was).starts_with("an offer keeps")
+  expect move_ruling(entitled, was, now) == "allowed"
+  expect move_ruling(other, was, now, 1h).starts_with("an offer keeps")
+  expect move_ruling(entitled, now, was).starts_with("an offer keeps")
 }
 
 test "the last call gets its full time" {
   was = market_after(with_offer(), (edit it) => pass_to_the_end(edit it))
   (user, now) = (each("ann", "bo"), market_after(was, (edit it) => it.move_on(0, 12, true)))
-  expect ruling(user, was, now, 119_999ms).starts_with("an offer keeps")
-  expect ruling(user, was, now, 120s) == "allowed"
+  expect move_ruling(user, was, now, 119_999ms).starts_with("an offer keeps")
+  expect move_ruling(user, was, now, 120s) == "allowed"
 }
 
 test "a finished game never changes" {
@@ -220,15 +234,15 @@ test "a finished game never changes" {
     pass_to_the_end(edit it)
   })
 
-  expect ruling("ann", finished, replayed) == "a finished game never changes"
+  expect move_ruling("ann", finished, replayed) == "a finished game never changes"
 }
 
 test "a swap takes one player's offer and the other's consent" {
-  expect ruling("ann", Market(2), with_offer()) == "allowed"
-  expect ruling("bo", Market(2), with_offer(), 1h).starts_with("a swap takes")
+  expect move_ruling("ann", Market(2), with_offer()) == "allowed"
+  expect move_ruling("bo", Market(2), with_offer(), 1h).starts_with("a swap takes")
 
   forced = market_after(with_offer(), (edit it) => it.accept(1, 0, :equal, :equal))
-  expect ruling("ann", Market(2), forced).starts_with("a swap takes")
+  expect move_ruling("ann", Market(2), forced).starts_with("a swap takes")
 }
 
 // It's Ann's turn in round 3, and the barrow has objects 4 and 5.
@@ -247,8 +261,8 @@ fn after_barrow_swap(start: Market, given: Size, taken: Size) -> Market {
 
 test "only a player themselves swaps with the barrow, even once their time is up" {
   (was, now) = (with_barrow(), after_barrow_swap(with_barrow(), 0, 4))
-  expect ruling("ann", was, now) == "allowed"
-  expect ruling("bo", was, now, 1h).starts_with("the barrow")
+  expect move_ruling("ann", was, now) == "allowed"
+  expect move_ruling("bo", was, now, 1h).starts_with("the barrow")
 }
 
 test "a swap with the barrow is never struck from the count" {
@@ -258,11 +272,11 @@ test "a swap with the barrow is never struck from the count" {
     for turn in 4..8 { it.pass(turn % 2, turn) }
   })
 
-  expect ruling("bo", back, forgotten).starts_with("the barrow")
+  expect move_ruling("bo", back, forgotten).starts_with("the barrow")
 }
 
 test "nothing is added to the barrow or taken off it without a swap" {
-  expect ruling("ann", Market(2, spares: 2), Market(2, spares: each(1, 3))) != "allowed"
+  expect move_ruling("ann", Market(2, spares: 2), Market(2, spares: each(1, 3))) != "allowed"
 }
 
 test "nobody changes someone else's hunches" {
