@@ -1,4 +1,6 @@
-// Scenes get their users from `joined`, `signed_in` and `join_by_form`, and from people.tests.
+// Scenes get their users from `joined`, `signed_in` and `join_by_form`, and from people.tests. A
+// `name` is what other players see, and a `mailbox` is the part of an address before the @. Someone
+// who joins gets their first name as their mailbox, unless it's by `joined_as`.
 import test_tabs { BrowserTab, open_tab }
 import server/scenarios {
   Checkpoint, Reply, TestClient, anonymous, as_user, becomes_true, checkpoint, last_as_reply,
@@ -8,56 +10,54 @@ import ./people { invited }
 
 // `Server.FILE.NAME(…)` makes the call that the page would. A client's `send` sends it and returns
 // the result, or fails as it would on the page. `post_call` returns the whole reply.
-pub fn joined(name: Str, surname: Str = "") -> TestClient {
-  joined_as("{name} {surname}".trim(), name)
+pub fn joined(first_name: Str, surname: Str = "") -> TestClient {
+  joined_as("{first_name} {surname}".trim(), mailbox: first_name)
 }
 
-// `name` is the start of their address.
-pub fn joined_as(full_name: Str, name: Str) -> TestClient {
-  if not anyone_may_join { return invited(name).0 }
+pub fn joined_as(name: Str, mailbox: Str) -> TestClient {
+  if not anyone_may_join { return invited(mailbox).0 }
   since = checkpoint()
-  _ = post_join(name, none, full_name)
-  as_user(name).with_login(post_join(name, mailed_code(name, since), full_name))
+  _ = post_join(name, mailbox, none)
+  as_user(mailbox).with_login(post_join(name, mailbox, mailed_code(mailbox, since)))
 }
 
-fn post_join(name: Str, code: Text?, full_name: Str? = none) -> Reply {
-  shown = Text(full_name else name)
-  anonymous().post_call(Server.account.join(shown, "{name}@example.com", "a-password", code))
+fn post_join(name: Str, mailbox: Str, code: Text?) -> Reply {
+  anonymous().post_call(Server.account.join(name, "{mailbox}@example.com", "a-password", code))
 }
 
 // Returns the code in the newest mail to them, which starts with that or with a link that ends in
 // it.
-pub fn mailed_code(name: Str, since: Checkpoint) -> Text {
-  to_them: Text = "MAIL {name.lower_ascii()}@example.com"
+pub fn mailed_code(mailbox: Str, since: Checkpoint) -> Text {
+  to_them: Text = "MAIL {mailbox.lower_ascii()}@example.com"
   expect becomes_true(20s, () => not since.outgoing_calls(to_them).is_empty())
   line = copy last_as_reply(since.outgoing_calls(to_them)).body.lines()[0]
   Text(line.cut('#').1 else line)
 }
 
 // The settings in `play` add an admin, who is `signed_in("admin")`.
-pub fn signed_in(name: Str) -> TestClient {
-  signing_in = Server.account.sign_in("{name}@example.com", "a-password")
-  as_user(name).with_login(anonymous().post_call(signing_in))
+pub fn signed_in(mailbox: Str) -> TestClient {
+  signing_in = Server.account.sign_in("{mailbox}@example.com", "a-password")
+  as_user(mailbox).with_login(anonymous().post_call(signing_in))
 }
 
-pub fn join_by_form(tab: BrowserTab, name: Str) {
+pub fn join_by_form(tab: BrowserTab, first_name: Str) {
   if not anyone_may_join {
-    _ = invited(name)
-    return sign_in_by_form(tab, name, "a-password")
+    _ = invited(first_name)
+    return sign_in_by_form(tab, first_name, "a-password")
   }
 
   tab.click("Create an account")
-  tab.type("Email", "{name}@example.com")
-  tab.type("Name", name)
+  tab.type("Email", "{first_name}@example.com")
+  tab.type("Name", first_name)
   tab.type("Password", "a-password")
   since = checkpoint()
   tab.click("Join")
-  tab.type("Code", mailed_code(name, since))
+  tab.type("Code", mailed_code(first_name, since))
   tab.click("Join")
 }
 
-pub fn sign_in_by_form(tab: BrowserTab, name: Str, password: Str) {
-  tab.type("Email", "{name}@example.com")
+pub fn sign_in_by_form(tab: BrowserTab, mailbox: Str, password: Str) {
+  tab.type("Email", "{mailbox}@example.com")
   tab.type("Password", password)
   tab.click("Sign in")
 }
@@ -79,10 +79,10 @@ test "signing in takes the right password, which its owner can change" with scen
 test "nobody joins without the code that was mailed to their address" with scenarios {
   play(() => {
     since = checkpoint()
-    _ = post_join("ann", none)
+    _ = post_join("Ann", "ann", none)
     code = if anyone_may_join { mailed_code("ann", since) } else { "" }
     refusal = if anyone_may_join { "That code is wrong" } else { "You need an invitation" }
-    expect post_join("bo", code).contains(refusal)
+    expect post_join("Bo", "bo", code).contains(refusal)
     expect anonymous().send(Server.account.sign_in("bo@example.com", "a-password")) fails _
   })
 }
