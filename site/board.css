@@ -86,7 +86,7 @@
 .lure { position: absolute; bottom: .2rem }
 .tile .picture { font-size: 2.4rem; line-height: 1.2 }
 .tile-name { font-weight: 600; line-height: 1.2; hyphens: auto }
-.price-tag {
+.value-tag {
   position: absolute;
   top: .35rem;
   right: -.2rem;
@@ -98,27 +98,27 @@
   font-weight: 700;
   rotate: 8deg;
 }
-.mine .price-tag { --tag: var(--mystery); --tag-ink: white }
+.mine .value-tag { --tag: var(--mystery); --tag-ink: white }
 @media (prefers-reduced-motion: no-preference) {
   .tile { animation: arrive .35s ease-out }
 }
 @keyframes arrive { from { scale: .85 } }
 
-.price-list :is(th, td) { padding: .25rem .4rem }
-.price-list .named { display: block; width: max-content; max-width: min(11rem, 30vw); white-space: normal }
+.value-list :is(th, td) { padding: .25rem .4rem }
+.value-list .named { display: block; width: max-content; max-width: min(11rem, 30vw); white-space: normal }
 /* A heading wraps and is never cut short, since names may differ anywhere. */
-.price-list th { vertical-align: bottom }
-.price-list th button { height: auto }
-.price-list th span { inline-size: max-content; max-inline-size: min(11rem, 30vw); line-height: 1.3; text-align: start; white-space: normal }
-.price-list.crowded th:nth-child(n + 3) button {
+.value-list th { vertical-align: bottom }
+.value-list th button { height: auto }
+.value-list th span { inline-size: max-content; max-inline-size: min(11rem, 30vw); line-height: 1.3; text-align: start; white-space: normal }
+.value-list.crowded th:nth-child(n + 3) button {
   min-width: 2.5rem;
   max-width: none;
   margin: 0;
   padding: 0;
   writing-mode: sideways-lr;
 }
-.price-list.crowded th:nth-child(n + 3) span { max-inline-size: 12rem }
-.price {
+.value-list.crowded th:nth-child(n + 3) span { max-inline-size: 12rem }
+.value {
   display: inline-block;
   width: 2.5rem;
   border-radius: 1rem;
@@ -128,7 +128,7 @@
   text-align: center;
 }
 .hunch { width: 6.4rem; height: 1.8rem; min-height: 0; padding-block: 0; border-color: var(--border); border-radius: 1rem; font-size: .85rem }
-.price-list .hunch-mark { display: inline; margin-inline-start: .4rem }
+.value-list .hunch-mark { display: inline; margin-inline-start: .4rem }
 .held:not(:focus-visible) { outline: 2px solid var(--foreground); outline-offset: -1px; font-weight: 700 }
 
 .sitting-out { padding-block: .25rem }

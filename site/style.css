@@ -2,7 +2,7 @@
 @import "./board.css";
 @import "./results.css";
 
-/* The colors are a flea market's: a red awning, brown paper and yellow price tags. */
+/* The colors are a flea market's: a red awning, brown paper and yellow tags. */
 @palette { color: #b8432a; gray: warm }
 
 :root {
@@ -46,14 +46,14 @@ form.card { max-width: none }
 .named .picture { margin-inline-end: .3em }
 
 /* A screen reader has the whole name, so it skips the shape, in browsers that know how. */
-[data-token]::before {
-  content: attr(data-token);
-  content: attr(data-token) / "";
+[data-shape]::before {
+  content: attr(data-shape);
+  content: attr(data-shape) / "";
   color: var(--primary);
   font: 1.1rem / 1 var(--font-sans);
   writing-mode: horizontal-tb;
 }
-h2[data-token]::before { margin-inline-end: .3rem }
+h2[data-shape]::before { margin-inline-end: .3rem }
 
 .how-to-play {
   display: grid;

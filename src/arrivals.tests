@@ -102,7 +102,7 @@ test "eight players have 22 objects from round 5, and value none of them alike" 
     expect party.board().objects.size == 20
     party.pass_until(32)
     expect Set.of(party.board().objects).size == 22
-    expect party.tab(0).count(css(".price-list .named")) == 22
+    expect party.tab(0).count(css(".value-list .named")) == 22
     values = List.filled_by(8, seat => party.values(seat))
     for object in 0..22 { expect Set.of(values.map(row => row[object])).size == 8 }
   })

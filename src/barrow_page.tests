@@ -14,7 +14,7 @@ test "the board says how many objects are to come, and shows each as it arrives"
   play_stacked(() => {
     party = stacked_party()
     (tab, names) = (party.tab(0), object_names.words().list().map(name => Text(name)))
-    for (turn, arrived, notice) in [
+    for (turn, arrived, to_come) in [
       (0, 0, "6 objects are to come, from round 3."),
       (5, 0, "6 objects are to come, from round 3."),
       (6, 2, "4 objects are to come, from round 4."),
@@ -24,9 +24,9 @@ test "the board says how many objects are to come, and shows each as it arrives"
     ] {
       party.pass_until(turn)
       wait(2s)
-      expect tab.texts(css(".to-come")).join("") == notice
+      expect tab.texts(css(".to-come")).join("") == to_come
       expect tab.texts(css(".barrow .tile-name")) == names[6..6 + arrived]
-      expect tab.count(css(".price-list .named")) == 6 + arrived
+      expect tab.count(css(".value-list .named")) == 6 + arrived
       expect names[6 + arrived..].all(name => not tab.screen().contains(name))
     }
   })
@@ -46,7 +46,7 @@ test "a player picks from the barrow as from a stall, and everyone sees what's l
     party = stacked_party()
     party.pass_until(6)
     (anns, bos) = (party.tab(0), party.tab(1))
-    expect anns.texts(css("tr:has(.on-barrow) .price")) == ["6", "19", "17", "1"]
+    expect anns.texts(css("tr:has(.on-barrow) .value")) == ["6", "19", "17", "1"]
     anns.click(css(".tile-name", text: "Globe"))
     expect anns.is_disabled("Swap with the barrow")
     anns.click(css(".tile-name", text: "Bicycle"))

@@ -23,11 +23,11 @@ test "the host deals once a friend has come, and both see the board" with test_t
     expect not tab.is_visible("Deal") and becomes_true(2s, () => host_tab.is_enabled("Deal"))
     host_tab.click("Deal")
     expect becomes_true(2s, () => tab.is_visible("Round 1 of 6"))
-    expect host_tab.count(css(".tile")) == 4 and tab.count(css(".price-list .named")) == 4
+    expect host_tab.count(css(".tile")) == 4 and tab.count(css(".value-list .named")) == 4
   })
 }
 
-test "the stalls have each rival's prices and total, and none of your own" with test_tabs {
+test "the stalls have each rival's values and total, and none of your own" with test_tabs {
   play(() => {
     party = party_of_three()
     party.swap(0, 4)
@@ -39,14 +39,14 @@ test "the stalls have each rival's prices and total, and none of your own" with 
     expect tab.texts(css(".stall h2")) == [names[0], "You", names[2]]
     expect tab.texts(css(".moving h2")) == [names[0]]
     expect tab.texts(css(".tile-name")) == [1, 4, 2, 3, 0, 5].map(object => objects[object])
-    expect tab.texts(css(".price-tag")).join(" ")
+    expect tab.texts(css(".value-tag")).join(" ")
       == "{first[1]} {first[4]} ? ? {third[0]} {third[5]}"
     expect tab.texts(css(".score strong")).join(" ")
       == "{first[1] + first[4]} ? {third[0] + third[5]}"
   })
 }
 
-test "the price list has every rival's value, and sorts by one of them" with test_tabs {
+test "the list of values has every rival's value, and sorts by one of them" with test_tabs {
   play(() => {
     party = party_of_three()
     (tab, objects) = (party.tab(1), party.board().objects)
@@ -54,10 +54,10 @@ test "the price list has every rival's value, and sorts by one of them" with tes
     tab.click(css("th button", text: party.names()[2]))
 
     order = [0, 1, 2, 3, 4, 5].sorted_by(object => (third[object], objects[object][..]))
-    expect tab.texts(css(".price-list .named")) == order.map(object => objects[object])
-    expect tab.texts(css(".price")).join(" ")
+    expect tab.texts(css(".value-list .named")) == order.map(object => objects[object])
+    expect tab.texts(css(".value")).join(" ")
       == order.map(object => "{first[object]} {third[object]}").join(" ")
-    expect tab.texts(css(".price.held")) == order
+    expect tab.texts(css(".value.held")) == order
       .filter(object => object / 2 != 1)
       .map(object => "{if object < 2 { first[object] } else { third[object] }}")
     for object, name in objects {
@@ -95,12 +95,12 @@ test "the values stay sorted as objects arrive, and your own only sort at the en
     party = stacked_party()
     anns = party.tab(0)
     for _ in 0..2 { anns.click(css("th button", text: "Bo")) }
-    expect anns.texts(css(".price-list .named"))
+    expect anns.texts(css(".value-list .named"))
       == ["Candle", "Umbrella", "Kite", "Spoon", "Bicycle", "Teapot"]
 
     party.pass_until(6)
     wait(2s)
-    expect anns.texts(css(".price-list .named"))
+    expect anns.texts(css(".value-list .named"))
       == ["Candle", "Lamp", "Umbrella", "Kite", "Spoon", "Globe", "Bicycle", "Teapot"]
     expect anns.texts(css("th button")) == ["Object", "Bo", "Cy"]
 

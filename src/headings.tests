@@ -15,8 +15,8 @@ const letter_area = 5.5 * 18.0
 // `section` matches the name on each stall or standing.
 fn expect_clear_headings(tab: BrowserTab, rivals: [Text], section: Str) {
   for name in rivals {
-    token = tab.attribute(css("th button", text: name), "data-token") else panic("it has no shape")
-    expect tab.texts(css("{section}[data-token='{token}']")) == [copy name]
+    shape = tab.attribute(css("th button", text: name), "data-shape") else panic("it has no shape")
+    expect tab.texts(css("{section}[data-shape='{shape}']")) == [copy name]
   }
 
   for width in [390, 1280] {

@@ -32,8 +32,8 @@ test "each player can unfold the objects that sit out, and the rematch has them 
         tab.click("Sitting this game out (3)")
         expect tab.is_visible("drum") and listed(tab) == ["drum", "Globe", "Lamp"]
         expect tab.attribute(css(".sitting-out li:first-child .picture"), "data-picture") == "🥁"
-        expect tab.count(css(".price-list + .sitting-out")) == 1
-        expect tab.count(css(".price-list .named")) == 6
+        expect tab.count(css(".value-list + .sitting-out")) == 1
+        expect tab.count(css(".value-list .named")) == 6
         tab.close()
       }
     }
@@ -53,7 +53,7 @@ test "the section stays as each player left it, and nothing in it can be picked"
     wait(2s)
     expect bos.count(css(".turn-bar.my-turn")) == 1 and is_open(bos) and not is_open(cys)
     bos.click(css(".sitting-out .named", text: "Globe"))
-    expect bos.count(css("[aria-pressed=true], .sitting-out :is(button, select, .price)")) == 0
+    expect bos.count(css("[aria-pressed=true], .sitting-out :is(button, select, .value)")) == 0
 
     party.clients[1].send(Server.trading.refuse(party.id, offered))
     party.pass_to_the_end()
@@ -125,7 +125,7 @@ test "if the deal left nothing out, there's no section" with test_tabs {
     for turn in [0, 12, 18] {
       party.pass_until(turn)
       tab = party.tab(0)
-      expect tab.count(css(".price-list")) == 1 and tab.count(css(".sitting-out")) == 0
+      expect tab.count(css(".value-list")) == 1 and tab.count(css(".sitting-out")) == 0
     }
   })
 }

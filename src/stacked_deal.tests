@@ -15,7 +15,7 @@ pub const lamp = 7
 pub const object_names = "Spoon Kite Bicycle Umbrella Teapot Candle Globe Lamp Drum Radio Anchor Cactus Mirror Crown Feather Magnet"
 
 // What each of the first eight is worth to Ann, Bo and Cy. Any other is worth 1, 2 and 3.
-const prices = [
+const values = [
   [4, 10, 7],
   [9, 12, 2],
   [18, 5, 11],
@@ -47,7 +47,7 @@ pub StackedRandom is Random {
 pub fn stacked_random() -> StackedRandom {
   var picks = picks_for([], 8) + picks_for([], 40)
   for object in 0..22 {
-    picks.append(picks_for((prices.get(object) else [1, 2, 3]).map(value => value - 1), 20))
+    picks.append(picks_for((values.get(object) else [1, 2, 3]).map(value => value - 1), 20))
   }
 
   StackedRandom { picks }

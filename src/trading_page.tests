@@ -105,10 +105,9 @@ test "each trader is told their own verdict, and is reminded if the swap comes u
       word = in_a_word(party.values(seat)[received] - party.values(seat)[given])
       expect tabs[seat].texts(css(".verdict > *"))
         == ["{objects[given]} → {objects[received]}", Text(word)]
-      notice = copy tabs[seat].texts(css(".toast"))[0]
-      expect notice.lower_ascii().starts_with(word)
-      expect notice.contains("{objects[received]} is worth")
-        and notice.contains(" {objects[given]}.")
+      toast = copy tabs[seat].texts(css(".toast"))[0]
+      expect toast.lower_ascii().starts_with(word)
+      expect toast.contains("{objects[received]} is worth") and toast.contains(" {objects[given]}.")
     }
 
     expect tabs[2].count(css(".verdict, .toast")) == 0

@@ -85,9 +85,9 @@ def play(game, seated, log, barrow_rounds):
         if number in (3, 4, 5):
             holders.extend([BARROW, BARROW])
         shown = [seated[seat - 1].board(game)["players"][seat]["values"] for seat in range(SEATS)]
-        assert all(len(prices) == len(holders) for prices in shown)
+        assert all(len(row) == len(holders) for row in shown)
         assert all(new[: len(old)] == old for new, old in zip(shown, values))
-        assert all(len(set(prices)) == SEATS for prices in zip(*shown))
+        assert all(len(set(column)) == SEATS for column in zip(*shown))
         values[:] = shown
 
     def close_offers(*moved):

@@ -3,13 +3,13 @@ import icons { Icon }
 import widgets/dialog
 import ../../share/board { Board }
 import ../../share/terms { rounds }
-import ./history { History }
 import ./how_to_play { HowToPlay }
+import ./ledger { Ledger }
 import ./open_offers { OpenOffers }
-import ./price_list { PriceList }
 import ./sitting_out_view { SittingOutView }
 import ./stalls { Picks, Stalls }
 import ./turn_bar { TurnBar }
+import ./value_list { ValueList }
 import ./verdicts { Verdicts }
 
 pub view BoardView(game: Board, edit is_sitting_out_open: Bool) {
@@ -27,13 +27,13 @@ pub view BoardView(game: Board, edit is_sitting_out_open: Bool) {
       <div>
         <TurnBar game={game} picks={edit @picks}/>
         <Stalls game={game} picks={edit @picks}/>
-        <PriceList game={game}/>
+        <ValueList game={game}/>
         <SittingOutView objects={game.sitting_out} is_open={edit @is_sitting_out_open}/>
       </div>
       <div>
         <OpenOffers game={game}/>
         <Verdicts game={game}/>
-        <History game={game}/>
+        <Ledger game={game}/>
       </div>
     </div>
   </main>

@@ -7,12 +7,12 @@ import ../../src/rematch
 import ../../src/seating
 import ./barters { trades_by }
 import ./clues { journey }
-import ./history { History }
 import ./hunch_views { HunchTally }
+import ./ledger { Ledger }
 import ./pictures { Named }
-import ./price_list { PriceList }
 import ./sitting_out_view { SittingOutView }
-import ./wording { figure, signed, token }
+import ./value_list { ValueList }
+import ./wording { figure, signed, shape }
 
 pub view ResultsView(game: Board, edit is_sitting_out_open: Bool) {
   <title>{game.title}</title>
@@ -31,10 +31,10 @@ pub view ResultsView(game: Board, edit is_sitting_out_open: Bool) {
         <ol class="card standings">
           for standing in standings_in(game) { <StandingRow game={game} standing={standing}/> }
         </ol>
-        <PriceList game={game}/>
+        <ValueList game={game}/>
         <SittingOutView objects={game.sitting_out} is_open={edit @is_sitting_out_open}/>
       </div>
-      <div><History game={game}/></div>
+      <div><Ledger game={game}/></div>
     </div>
   </main>
 }
@@ -75,7 +75,7 @@ view StandingRow(game: Board, standing: Standing) {
     <span class="place">{standing.place}</span>
     <div class="row">
       <Avatar name={game.players[standing.seat].name}/>
-      <h2 data-token={token(game, standing.seat)}>{game.who(standing.seat)}</h2>
+      <h2 data-shape={shape(game, standing.seat)}>{game.who(standing.seat)}</h2>
     </div>
     <p class="final-score">
       <small>"{signed(standing.score - standing.opening_score)} by trading"</small>

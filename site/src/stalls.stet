@@ -4,7 +4,7 @@ import avatar { Avatar }
 import ../../share/board { Board }
 import ../../share/terms { Swap, barrow_swaps_left, the_barrow }
 import ./pictures { Picture }
-import ./wording { figure, signed, token }
+import ./wording { figure, signed, shape }
 
 // The objects that a player has picked for their next swap. The wanted one comes with its holder.
 pub data Picks { given: Size? = none, wanted: (Size, Size)? = none }
@@ -32,7 +32,7 @@ pub view Stalls(game: Board, edit picks: Picks) {
       <li class="stall" class.mine={seat == game.my_seat} class.moving={game.mover == seat}>
         <header>
           <Avatar name={game.players[seat].name}/>
-          <h2 data-token={token(game, seat)}>{game.who(seat)}</h2>
+          <h2 data-shape={shape(game, seat)}>{game.who(seat)}</h2>
           <span class="score">"Total " <strong>{figure(game.score(seat))}</strong></span>
         </header>
         for object in game.hand(seat) {
@@ -68,7 +68,7 @@ fn still_to_come(game: Board) -> Text {
   "{game.to_come.with_noun("object is", "objects are")} to come, from round {game.next_arrival_round()}."
 }
 
-// The price tag has what the object is worth to whoever holds it, so the barrow's have none.
+// The tag has what the object is worth to whoever holds it, so the barrow's have none.
 view Tile(game: Board, seat: Size, object: Size, edit picks: Picks) {
   live is_mine = seat == game.my_seat
   live is_picked = if @is_mine { @picks.given == object } else { @picks.wanted == (seat, object) }
@@ -90,7 +90,7 @@ view Tile(game: Board, seat: Size, object: Size, edit picks: Picks) {
     <Picture name={game.objects[object]}/>
     <span class="tile-name">{game.objects[object]}</span>
     if seat != the_barrow {
-      <span class="price-tag">{figure(game.value(seat, object))}</span>
+      <span class="value-tag">{figure(game.value(seat, object))}</span>
       if @picks.own(game) is some(offered) and game.gain(seat, object, offered) is some(gain) {
         <small class="lure" class.success={gain > 0} class.danger={gain < 0}>
           "{signed(gain)} for them"

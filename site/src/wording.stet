@@ -2,14 +2,14 @@
 import ../../share/board { Board }
 import ../../share/setup { max_players }
 
-const tokens: List<Text> = ["●", "▲", "■", "◆", "★", "♣", "✚", "♥"]
+const shapes: List<Text> = ["●", "▲", "■", "◆", "★", "♣", "✚", "♥"]
 
-expect Set.of(tokens).size == max_players
+expect Set.of(shapes).size == max_players
 
 // The shape that goes with a rival's name on their stall, their standing and their column of
 // values, so that those can be matched however alike two names are.
-pub fn token(game: Board, seat: Size) -> Text? {
-  if seat == game.my_seat { none } else { tokens[seat] }
+pub fn shape(game: Board, seat: Size) -> Text? {
+  if seat == game.my_seat { none } else { shapes[seat] }
 }
 
 pub fn figure(number: Int?) -> Text {

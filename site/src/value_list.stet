@@ -1,4 +1,4 @@
-// The table of what each object is worth to each player.
+// The list of values, which says what each object is worth to each player.
 import fields
 import locale
 import extra/data_table { Column, Query }
@@ -6,13 +6,13 @@ import ../../share/board { Board }
 import ../../share/terms { hunch_legend, max_value, the_barrow }
 import ./hunch_views { HunchMark, HunchPicker }
 import ./pictures { Named }
-import ./wording { token }
+import ./wording { shape }
 
 data Line { object: Size, name: Text }
 
 Line is fields.Fields
 
-pub view PriceList(game: Board) {
+pub view ValueList(game: Board) {
   var query = Query {}
   live lines = sorted_lines(game, @query)
   live columns = columns_for(game)
@@ -28,7 +28,7 @@ pub view PriceList(game: Board) {
     on.query: @query = value,
   )
 
-  <section class="card stack price-list" class.crowded={game.players.size > 4}>
+  <section class="card stack value-list" class.crowded={game.players.size > 4}>
     <hgroup>
       <h2>"What it's worth to whom"</h2>
       <p>
@@ -44,12 +44,12 @@ pub view PriceList(game: Board) {
           table={@table}
           index={index}
           column={column}
-          data-token={if seat_of(column.field) is some(seat) { token(game, seat) } else { none }}
+          data-shape={if seat_of(column.field) is some(seat) { shape(game, seat) } else { none }}
         />
       }
       view cell(line, field) {
         if seat_of(field) is some(seat) {
-          <Price game={game} seat={seat} object={line.object}/>
+          <ValueCell game={game} seat={seat} object={line.object}/>
         } else {
           <Named name={line.name}/>
           if game.holders[line.object] == the_barrow {
@@ -61,14 +61,14 @@ pub view PriceList(game: Board) {
   </section>
 }
 
-view Price(game: Board, seat: Size, object: Size) {
-  if game.value(seat, object) is some(price) {
+view ValueCell(game: Board, seat: Size, object: Size) {
+  if game.value(seat, object) is some(value) {
     <span
-      class="price"
+      class="value"
       class.held={game.holders[object] == seat}
-      style.--heat="{price * 100 / max_value}%"
+      style.--heat="{value * 100 / max_value}%"
     >
-      {price}
+      {value}
     </span>
     if seat == game.my_seat { <HunchMark game={game} object={object}/> }
   } else {

@@ -1,12 +1,12 @@
-// Every turn and arrival so far, newest first. What people offer and refuse is a player's main
-// clue.
+// The ledger has every turn and arrival so far, newest first. What people offer and refuse is a
+// player's main clue.
 import ../../share/board { Board }
 import ../../share/terms { BarrowSwap, Offer, Status }
 import ./barters { Barter, barters_in }
 import ./pictures { Named }
 import ./swap_views { Gains, SwapLine }
 
-pub view History(game: Board) {
+pub view Ledger(game: Board) {
   live barters = barters_in(game)
 
   <section class="card stack">
