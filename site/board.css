@@ -110,6 +110,9 @@
 .value-list th { vertical-align: bottom }
 .value-list th button { height: auto }
 .value-list th span { inline-size: max-content; max-inline-size: min(11rem, 30vw); line-height: 1.3; text-align: start; white-space: normal }
+/* A list is crowded when it has many players. Each rival's heading then runs sideways, so that their
+   column is only as wide as a value. The rivals start at the third column. The first two have the
+   objects' names and your hunches, which are wide anyway, so their headings stay level. */
 .value-list.crowded th:nth-child(n + 3) button {
   min-width: 2.5rem;
   max-width: none;

@@ -6,24 +6,27 @@ import ../../share/terms { Swap, barrow_swaps_left, the_barrow }
 import ./pictures { Picture }
 import ./wording { figure, signed, shape }
 
-// The objects that a player has picked for their next swap. The wanted one comes with its holder.
-pub data Picks { given: Size? = none, wanted: (Size, Size)? = none }
+// The objects that a player has picked for their next swap.
+pub data Picks { given: Size? = none, wanted: Wanted? = none }
 
-// A pick stops counting if its object changes hands.
-fn Picks.own(self, game: Board) -> Size? {
+// `holder` is who had the object when it was picked, so that an offer can't go to someone else who
+// has got it since.
+pub data Wanted { object: Size, holder: Size }
+
+// Each pick stops counting if its object changes hands.
+fn Picks.still_given(self, game: Board) -> Size? {
   given = try @given
   if game.is_my_turn() and game.holders[given] == game.my_seat { given } else { none }
 }
 
-// The holder of the object that's wanted.
-pub fn Picks.wanted_from(self, game: Board) -> Size? {
-  (holder, wanted) = try @wanted
-  if game.holders[wanted] == holder { holder } else { none }
+pub fn Picks.still_wanted(self, game: Board) -> Wanted? {
+  wanted = try @wanted
+  if game.holders[wanted.object] == wanted.holder { wanted } else { none }
 }
 
 pub fn Picks.swap(self, game: Board) -> Swap? {
-  (responder, (_, wanted)) = (try @wanted_from(game), try @wanted)
-  Swap { proposer: game.my_seat, given: try @own(game), responder, wanted }
+  (given, wanted) = (try @still_given(game), try @still_wanted(game))
+  Swap { proposer: game.my_seat, given, responder: wanted.holder, wanted: wanted.object }
 }
 
 pub view Stalls(game: Board, edit picks: Picks) {
@@ -71,13 +74,14 @@ fn still_to_come(game: Board) -> Text {
 // The tag has what the object is worth to whoever holds it, so the barrow's have none.
 view Tile(game: Board, seat: Size, object: Size, edit picks: Picks) {
   live is_mine = seat == game.my_seat
-  live is_picked = if @is_mine { @picks.given == object } else { @picks.wanted == (seat, object) }
+  live as_wanted = Wanted { object, holder: seat }
+  live is_picked = if @is_mine { @picks.given == object } else { @picks.wanted == @as_wanted }
 
   fn toggle() {
     if @is_mine {
       @picks.given = if @is_picked { none } else { object }
     } else {
-      @picks.wanted = if @is_picked { none } else { (seat, object) }
+      @picks.wanted = if @is_picked { none } else { @as_wanted }
     }
   }
 
@@ -91,7 +95,7 @@ view Tile(game: Board, seat: Size, object: Size, edit picks: Picks) {
     <span class="tile-name">{game.objects[object]}</span>
     if seat != the_barrow {
       <span class="value-tag">{figure(game.value(seat, object))}</span>
-      if @picks.own(game) is some(offered) and game.gain(seat, object, offered) is some(gain) {
+      if @picks.still_given(game) is some(given) and game.gain(seat, object, given) is some(gain) {
         <small class="lure" class.success={gain > 0} class.danger={gain < 0}>
           "{signed(gain)} for them"
         </small>

@@ -20,7 +20,7 @@ pub view TurnBar(game: Board, edit picks: Picks) {
 
 view MyTurn(game: Board, edit picks: Picks, is_overdue: Bool) {
   live planned = @picks.swap(game)
-  live wants_barrow_object = @picks.wanted_from(game) == the_barrow
+  live wants_barrow_object = @picks.still_wanted(game)?.holder == the_barrow
 
   fn send(swap: Swap) {
     if swap.responder == the_barrow {

@@ -3,10 +3,21 @@ import fields
 import locale
 import extra/data_table { Column, Query }
 import ../../share/board { Board }
+import ../../share/setup { max_players }
 import ../../share/terms { hunch_legend, max_value, the_barrow }
 import ./hunch_views { HunchMark, HunchPicker }
 import ./pictures { Named }
 import ./wording { shape }
+
+// With more players than this, level headings would soon make the list too wide for its card. It's
+// then `crowded`, and board.css turns the rivals' headings on their side.
+const max_uncrowded_players = 4
+
+// The table knows a column only by the name of its field, so each seat has one.
+const seat_fields: List<Text> = List.filled_by(max_players, seat => "seat{seat}")
+
+// It's none for the column of objects.
+fn seat_of(field: Str) -> Size? { seat_fields.find(field) }
 
 data Line { object: Size, name: Text }
 
@@ -28,7 +39,7 @@ pub view ValueList(game: Board) {
     on.query: @query = value,
   )
 
-  <section class="card stack value-list" class.crowded={game.players.size > 4}>
+  <section class="card stack value-list" class.crowded={game.players.size > max_uncrowded_players}>
     <hgroup>
       <h2>"What it's worth to whom"</h2>
       <p>
@@ -76,18 +87,17 @@ view ValueCell(game: Board, seat: Size, object: Size) {
   }
 }
 
-// A player's column goes by their seat, and the viewer's own comes first.
+// The objects come first, then the viewer, and then their rivals. `crowded` in board.css counts on
+// that order.
 fn columns_for(game: Board) -> List<Column> {
   var columns: List<Column> = [data_table.column("name", "Object")]
   for seat in game.seats().sorted_by(seat => seat != game.my_seat) {
     is_known = game.players[seat].values is not none
-    columns.push(data_table.column("seat{seat}", game.who(seat), sortable: is_known))
+    columns.push(data_table.column(seat_fields[seat], game.who(seat), sortable: is_known))
   }
 
   columns
 }
-
-fn seat_of(field: Str) -> Size? { Size.of(try (try field.strip_prefix("seat")).to_int()) }
 
 fn sorted_lines(game: Board, query: Query) -> List<Line> {
   var lines =
