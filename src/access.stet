@@ -57,14 +57,14 @@ pub fn open_rematch(db: State, finished: Play) -> (Text, Game)? {
   if db.plays.has(id) { none } else { (id, game) }
 }
 
-// A game that has been dealt, and the user's place in it.
-pub data Sitting { game: Game, play: Play, seat: Size }
+// A game that has been dealt, and the user's seat in it.
+pub data DealtGame { game: Game, play: Play, seat: Size }
 
-pub fn sitting(db: State, user: User, id: Str) -> Sitting {
+pub fn dealt_game(db: State, user: User, id: Str) -> DealtGame {
   game = own_game(db, user, id)
   play = db.plays.get(id) else fail calls.invalid("This game hasn't started yet.")
   seat = game.players.find(user.id) else panic("own_game has found them")
-  Sitting { game, play, seat }
+  DealtGame { game, play, seat }
 }
 
 pub fn own_hunch(db: State, user: User, id: Str, object: Int) -> Hunch {

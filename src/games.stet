@@ -65,7 +65,7 @@ export query show(user: User, db: State, id: Text) -> ShownGame {
 }
 
 fn board_for(db: State, user: User, id: Str) -> Board {
-  access.Sitting { game, play, seat } = access.sitting(db, user, id)
+  access.DealtGame { game, play, seat } = access.dealt_game(db, user, id)
   market = play.market
   in_play = market.in_play()
   Board {

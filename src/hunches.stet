@@ -7,7 +7,7 @@ import ./access
 import ./state { State }
 
 export mutation note(user: User, edit db: State, id: Text, object: Size, hunch: Hunch) {
-  market = access.sitting(db, user, id).play.market
+  market = access.dealt_game(db, user, id).play.market
   if market.phase() is :over {
     fail calls.invalid("The game is over, so it's too late to guess.")
   }

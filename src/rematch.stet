@@ -40,7 +40,7 @@ pub Rematch is backend.Change {
     // Someone who asks for a table of their own is its host.
     claim if succeeds and @wants_own_table { db.games.row(result)?.host_id == user.id }
 
-    access.Sitting { game, play, .. } = access.sitting(db, user, @id)
+    access.DealtGame { game, play, .. } = access.dealt_game(db, user, @id)
     if play.market.phase() is not :over { fail calls.invalid("Finish this game first.") }
     if access.open_rematch(db, play) is some((waiting_id, waiting)) {
       if access.is_host(user, waiting) { return waiting_id }

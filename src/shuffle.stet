@@ -5,15 +5,15 @@ part shuffle_proofs
 import ../share/setup { max_in_play, max_objects, max_players }
 import ../share/terms { Value, max_value }
 
-// `price_tags` has a pile of every value for each object. Each player gets another tag from that
+// `value_piles` has a pile of every value for each object. Each player gets another one from that
 // pile, so no two of them value the object alike.
 pub type Shuffle {
   pub readonly seat_order: List<Size>,
   pub readonly object_order: List<Size>,
-  price_tags: List<List<Size>>,
+  value_piles: List<List<Size>>,
 }
   claim is_order(@seat_order, 8) and is_order(@object_order, 40)
-  claim @price_tags.size == 22 and every pile in @price_tags { is_order(pile, 20) }
+  claim @value_piles.size == 22 and every pile in @value_piles { is_order(pile, 20) }
 
 // Whether it has each number below `count` once, and no other.
 pub spec fn is_order(order: [Size], count: Int) -> Bool {
@@ -25,12 +25,12 @@ pub fn draw() -> Shuffle {
   claim random_order.calls.size == 24
     and random_order.calls[0].result == result.seat_order
     and random_order.calls[1].result == result.object_order
-    and every object, pile in result.price_tags { random_order.calls[2 + object].result == pile }
+    and every object, pile in result.value_piles { random_order.calls[2 + object].result == pile }
 
   Shuffle {
     seat_order: random_order(max_players),
     object_order: random_order(max_objects),
-    price_tags: List.filled_by(max_in_play, _ => random_order(max_value)),
+    value_piles: List.filled_by(max_in_play, _ => random_order(max_value)),
   }
 }
 
@@ -77,7 +77,7 @@ pub fn arrange<T: Copy>(items: [T], order: [Size]) -> List<T> {
 pub fn Shuffle.values_for(self, seat: Size, object_count: Size) -> List<Value> {
   require seat < max_players and object_count <= max_in_play
   claim result.size == object_count
-    and every object, value in result { value == @price_tags[object][seat] + 1 }
+    and every object, value in result { value == @value_piles[object][seat] + 1 }
 
-  @price_tags[..object_count].map(pile => Value(pile[seat] + 1))
+  @value_piles[..object_count].map(pile => Value(pile[seat] + 1))
 }

@@ -2,9 +2,9 @@
 part of shuffle
 
 // A player can't work out their values from their rivals'. Take any guess at one of them that no
-// rival has for that object. Changing the places of two tags makes the guess right, and leaves
-// every other value at the table as it was. That shuffle is just as likely as the one that was
-// drawn.
+// rival has for that object. Changing the places of two values in its pile makes the guess right,
+// and leaves every other value at the table as it was. That shuffle is just as likely as the one
+// that was drawn.
 pub fn any_guess_could_be_right(
   drawn: Shuffle,
   players: Size,
@@ -22,11 +22,11 @@ pub fn any_guess_could_be_right(
     return proof_only(true)
   }
 
-  var tags = copy drawn.price_tags
-  proof pigeonhole_in_range(tags[object], tag => tag, 0, 20)
-  place = tags[object].find(guess - 1) else return proof_only(false)
-  tags[object].swap(seat, place)
-  other = Shuffle { ..drawn, price_tags: tags }
+  var piles = copy drawn.value_piles
+  proof pigeonhole_in_range(piles[object], it => it, 0, 20)
+  place = piles[object].find(guess - 1) else return proof_only(false)
+  piles[object].swap(seat, place)
+  other = Shuffle { ..drawn, value_piles: piles }
   proof_only(
     other.values_for(seat, count) == drawn.values_for(seat, count).with_item_at(object, guess)
       and every rival in 0..players {

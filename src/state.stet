@@ -51,7 +51,8 @@ pub fn Play.is_overdue(self, pace: Pace, now: Moment) -> Bool { now >= @turn_beg
 // A game that an account started, which may since have been called off.
 pub data Start { game_id: Text, at: Moment }
 
-// All that goes into a mail that tells a player that a game is waiting for them.
+// All that goes into a mail that tells a player that a game is waiting for them. Queued mail is
+// saved as this type, so nothing else is called a notice.
 pub data Notice { player_id: Text, game_id: Text, title: Text, is_last_call: Bool, began: Moment }
 
 pub Notice is Json { is_saved = true }

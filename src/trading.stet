@@ -62,7 +62,7 @@ export mutation swap_with_barrow(
       and was.market.allows_barrow_swap(place, turn, given, taken)
   }
 
-  access.Sitting { play, seat: own_seat, .. } = access.sitting(db, user, id)
+  access.DealtGame { play, seat: own_seat, .. } = access.dealt_game(db, user, id)
   or_refuse_call(() => play.market.check_barrow_swap(own_seat, turn, given, taken))
   verdict = access.verdict(db, id, user.id, given, taken)
   make_move(edit db, user, tx.now, id, (edit market, seat) => {
@@ -134,7 +134,7 @@ export mutation accept(user: User, edit db: State, edit tx: Tx, id: Text, turn: 
       and seated.players.get(swap.responder) == user.id
   }
 
-  access.Sitting { game, play, seat: own_seat } = access.sitting(db, user, id)
+  access.DealtGame { game, play, seat: own_seat } = access.dealt_game(db, user, id)
   at = or_refuse_call(() => play.market.find_to_answer(own_seat, turn))
   Swap { proposer, given, responder, wanted } = play.market.offers[at].swap
   for_proposer = access.verdict(db, id, game.players[proposer], given, wanted)
@@ -154,7 +154,7 @@ export mutation withdraw(user: User, edit db: State, edit tx: Tx, id: Text, turn
 
 // The server's clock decides this, since a player's may be wrong.
 export query is_overdue(user: User, db: State, now: Now, id: Text) -> Bool {
-  access.Sitting { game, play, .. } = access.sitting(db, user, id)
+  access.DealtGame { game, play, .. } = access.dealt_game(db, user, id)
   play.is_overdue(game.pace, now)
 }
 
@@ -170,12 +170,12 @@ fn make_move(
   id: Str,
   move: fn(edit Market, Size) fails Refusal,
 ) {
-  sitting = access.sitting(db, user, id)
-  var play = copy sitting.play
-  or_refuse_call(() => move(edit play.market, sitting.seat))
-  if play.market.turn != sitting.play.market.turn {
+  dealt = access.dealt_game(db, user, id)
+  var play = copy dealt.play
+  or_refuse_call(() => move(edit play.market, dealt.seat))
+  if play.market.turn != dealt.play.market.turn {
     play.turn_began = now
-    turn_mail.post(edit db.outbox, id, sitting.game, play)
+    turn_mail.post(edit db.outbox, id, dealt.game, play)
   }
 
   db.plays.put(id, play)
