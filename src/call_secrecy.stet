@@ -61,11 +61,32 @@ inline fn Worlds.run_both<T, E>(
   (run(copy @db, copy @tx, call), run(with_secrets_of(@other, @secret, @db), copy @tx, call))
 }
 
+// ## Telling nothing
+
+// Every proof below claims this. `rows_may_differ` is the one exception that a proof can make, and
+// it never covers the reply, the mail or a hunch.
+spec fn Worlds.tell_nothing<T, E>(
+  self,
+  first: Run<T, E>,
+  second: Run<T, E>,
+  rows_may_differ: Bool,
+) -> Bool {
+  reply_alike(first, second)
+    and @write_hunches_alike(first.db, second.db)
+    and mail_alike(first.db, second.db)
+    and (differ_only_in(@secret, first.db, second.db) or rows_may_differ)
+}
+
 spec fn reply_alike<T, E>(first: Run<T, E>, second: Run<T, E>) -> Bool {
   identical(first.reply, second.reply) and identical(first.tx, second.tx)
 }
 
-// For objects this leaves out the one game's row, which `State.rules` lets no call change.
+spec fn mail_alike(first: State, second: State) -> Bool {
+  every key: NoticeKey { first.outbox.row(key) == second.outbox.row(key) }
+}
+
+// For objects this leaves out the one game's row, which `State.rules` lets no call change, and the
+// outbox, which `mail_alike` compares.
 spec fn differ_only_in(secret: Secret, first: State, second: State) -> Bool {
   :objects(id) = secret else return identical(with_secrets_of(second, secret, first), second)
   State { names, games, plays, values, hunches: noted, starts, outbox: _ } = first
@@ -74,7 +95,6 @@ spec fn differ_only_in(secret: Secret, first: State, second: State) -> Bool {
     and identical(values, second.values)
     and identical(noted, second.hunches)
     and identical(starts, second.starts)
-    and mail_alike(first, second)
     and every key: Text { key == id or games.row(key) == second.games.row(key) }
 }
 
@@ -89,22 +109,18 @@ spec fn Worlds.write_hunches_alike(self, first: State, second: State) -> Bool {
   }
 }
 
+// Most calls need no exception.
 inline fn Worlds.agree_on<T, E>(
   self,
   call: fn(edit State, edit Tx) -> T fails E,
 ) -> ProofOnly<Bool> {
   (first, second) = @run_both(call)
-  proof_only(
-    reply_alike(first, second)
-      and differ_only_in(@secret, first.db, second.db)
-      and @write_hunches_alike(first.db, second.db)
-  )
+  proof_only(@tell_nothing(first, second, rows_may_differ: false))
 }
 
 // ## Moves
 
-// Only the two verdicts that are saved on the offer depend on a secret. The reply and the mail
-// never do.
+// What's saved may differ only if the two verdicts on the offer do.
 pub fn accepting_tells_only_the_verdicts(
   worlds: Worlds,
   user: User,
@@ -114,13 +130,8 @@ pub fn accepting_tells_only_the_verdicts(
   claim result
 
   (first, second) = worlds.run_both((db, tx) => trading.accept(user, edit db, edit tx, id, turn))
-  proof_only(
-    reply_alike(first, second)
-      and worlds.write_hunches_alike(first.db, second.db)
-      and mail_alike(first.db, second.db)
-      and (differ_only_in(worlds.secret, first.db, second.db)
-        or verdicts(first.db, id, turn) != verdicts(second.db, id, turn))
-  )
+  spec verdicts_differ = verdicts(first.db, id, turn) != verdicts(second.db, id, turn)
+  proof_only(worlds.tell_nothing(first, second, rows_may_differ: verdicts_differ))
 }
 
 spec fn verdicts(db: State, id: Str, turn: Int) -> (Verdict, Verdict)? {
@@ -129,7 +140,7 @@ spec fn verdicts(db: State, id: Str, turn: Int) -> (Verdict, Verdict)? {
   (outcome.for_proposer, outcome.for_responder)
 }
 
-// The same goes for the one verdict on a swap with the barrow.
+// What's saved may differ only if the swap was made, and its verdict differs.
 pub fn barrow_swap_tells_only_the_verdict(
   worlds: Worlds,
   user: User,
@@ -143,18 +154,9 @@ pub fn barrow_swap_tells_only_the_verdict(
   (first, second) = worlds.run_both(
     (db, tx) => trading.swap_with_barrow(user, edit db, edit tx, id, turn, given, taken)
   )
-  proof_only(
-    reply_alike(first, second)
-      and worlds.write_hunches_alike(first.db, second.db)
-      and mail_alike(first.db, second.db)
-      and (differ_only_in(worlds.secret, first.db, second.db)
-        or (first.reply is :replied(_)
-          and last_barrow_verdict(first.db, id) != last_barrow_verdict(second.db, id)))
-  )
-}
-
-spec fn mail_alike(first: State, second: State) -> Bool {
-  every key: NoticeKey { first.outbox.row(key) == second.outbox.row(key) }
+  spec verdict_differs = first.reply is :replied(_)
+    and last_barrow_verdict(first.db, id) != last_barrow_verdict(second.db, id)
+  proof_only(worlds.tell_nothing(first, second, rows_may_differ: verdict_differs))
 }
 
 spec fn last_barrow_verdict(db: State, id: Str) -> Verdict? {
@@ -250,7 +252,8 @@ pub fn rematch_ignores_secrets(worlds: Worlds, user: User, change: Rematch) -> P
 }
 
 // The deal has the new values and the order of the objects in its hands, so here those differ
-// between the two runs as well.
+// between the two runs as well. The values that it saves aren't compared, and its other rows may
+// differ only if the objects were drawn in another order.
 pub fn dealing_ignores_secrets(
   worlds: Worlds,
   user: User,
@@ -267,11 +270,7 @@ pub fn dealing_ignores_secrets(
     copy worlds.tx,
     (db, tx) => other.save(user, edit db, edit tx),
   )
-  proof_only(
-    reply_alike(first, second)
-      and worlds.write_hunches_alike(first.db, second.db)
-      and mail_alike(first.db, second.db)
-      and (one.drawn.object_order != other.drawn.object_order
-        or differ_only_in(worlds.secret, with_secrets_of(second.db, :values, first.db), second.db))
-  )
+  values_aside = Run { ..first, db: with_secrets_of(second.db, :values, first.db) }
+  spec orders_differ = one.drawn.object_order != other.drawn.object_order
+  proof_only(worlds.tell_nothing(values_aside, second, rows_may_differ: orders_differ))
 }
