@@ -115,6 +115,10 @@ inline fn Worlds.agree_on<T, E>(
   call: fn(edit State, edit Tx) -> T fails E,
 ) -> ProofOnly<Bool> {
   (first, second) = @run_both(call)
+
+  // These steps split the goal. Without them, the proof about a rematch isn't always found.
+  prove reply_alike(first, second)
+  prove differ_only_in(@secret, first.db, second.db)
   proof_only(@tell_nothing(first, second, rows_may_differ: false))
 }
 
