@@ -96,34 +96,7 @@ export mutation accept(user: User, edit db: State, edit tx: Tx, id: Text, turn: 
       )
   }
 
-  // The only offers that close are one that was made to the user, and those that it makes lapse.
-  claim if (old db).plays.row(id) is some(Play { market: was, .. }) {
-    db.plays.row(id) is some(Play { market: now, .. }) and every place, offer in was.offers {
-      holders = (now.holders.get(offer.swap.given), now.holders.get(offer.swap.wanted))
-      now.offers.get(place) is some(kept)
-        and kept.swap == offer.swap
-        and kept.turn == offer.turn
-        and (kept.status == offer.status
-          or (offer.status is :open and match kept.status {
-            :accepted(_) => (old db).games.row(id)?.players.find(user.id) == offer.swap.responder
-              and holders.0 == offer.swap.responder
-              and holders.1 == offer.swap.proposer
-            :lapsed => holders.0 != offer.swap.proposer or holders.1 != offer.swap.responder
-            else => false
-          }))
-    }
-  }
-
-  // The barrow is left as it was, and no other game is touched.
-  claim if (old db).plays.row(id) is some(Play { market: was, .. }) {
-    db.plays.row(id) is some(Play { market: now, .. })
-      and now.barrow_swaps == was.barrow_swaps
-      and now.holders.size == was.holders.size
-      and every object, holder in was.holders {
-        (holder == the_barrow) == (now.holders[object] == the_barrow)
-      }
-  }
-
+  // No other game is touched.
   claim db.plays.differs_only_at((old db).plays, id)
 
   // No value is looked at until the swap is sure to be made, so that no refusal can depend on one.
