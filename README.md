@@ -1,84 +1,102 @@
 # From Spoon to Bicycle
 
-A barter game for two to eight friends, in which you see what every object is worth to your rivals, but not to you. The host types a collection and shares a link, and everyone is dealt two objects. You take turns offering swaps, and after each you hear only better, worse or equal. From round 3, spare objects arrive on a barrow, which each player can swap with three times. After six rounds your values are revealed, and the best pair wins. Along the way you get a ledger of every offer, reminders of what your verdicts already settle, private hunches that are marked at the end, and a list of the objects that sit the game out. At a day a turn, you're mailed when it's yours. NOTES.md has the rules in full.
+This is a barter game for two to eight friends, who each play in their own browser. You can see what every object is worth to your rivals, but not what it's worth to you, so you have to work out your own tastes from what they offer and refuse.
 
-    stet run --watch    # serves it at http://127.0.0.1:8081, and prints the mail that it would send
-    stet prove --thorough && stet test --thorough --scripts
+The host types a collection of odds and ends, and everyone is dealt two. On your turn you offer one swap, or pass. After a swap you hear only a verdict, which is better, worse or equal. From round 3, spare objects can arrive on a barrow, which you may swap with instead. After six rounds your values are revealed, and whoever values their own pair most wins. SPEC.md is the owner's brief, and NOTES.md has the rest of the rules.
 
-It's written in Stet. Those commands need Node 22.15 or later, the tests of layout need Chromium, and the scripts need Python 3. To try it alone, join twice, once in a private window.
+## Try it
+You need Stet, which is the language that it's written in, and Node 22.15 or later. Start the server from this folder, and wait until it prints "Open http://127.0.0.1:8081".
 
-Start reading at src/market.stet, which has the rules of play. src/state.stet has what's saved, and src/access.stet says who may see it. The page starts in site/src/app.stet, and share/ has what both sides use.
+    stet run --watch
+
+1. Open http://127.0.0.1:8081, and press "Create an account". Enter `ann@example.com`, the name `Ann` and the password `spoon-to-bicycle`, and press "Join".
+2. The page says that it has emailed you a code, but this server prints its mail instead. Look in the terminal for lines like these. Type your own code into "Code", and press "Join" again.
+
+       mail: not sent, to "ann@example.com": "Your code to join"
+       mail:   hvet-dit2-tvav
+
+3. Open a private window, and do the same for `bo@example.com`, with the name `Bo`.
+4. As Ann, press "Host a game". Name it `Friday`, press "The attic" to borrow a list of objects, and press "Set out the table". The game's invitation code is under "Invite your friends".
+5. As Bo, type that into "Invitation code", press "Join a game", and then press "Take a seat".
+6. As Ann, press "Deal". The order of play is random, so find the window that says "Your turn". There, pick one of your objects and one of your rival's, and press "Offer this swap".
+7. In the other window, press "Accept". Each player gets their own verdict, such as "Better! Old radio is worth more to you than Odd sock."
+
+Ctrl-C stops the server. It keeps the accounts and the games in data/.
+
+## Working on it
+Start reading at src/market.stet, which has the rules of play. src/state.stet has what's saved, and src/access.stet says who may see it. The page starts in site/src/app.stet, and share/ has what both sides use. AGENTS.md says what to keep in mind as you change them.
+
+These commands check the proofs and run the tests, which takes several minutes. The tests need Chromium and Python 3.
+
+    stet prove --thorough
+    stet test --thorough --scripts
+
+The page uses Stet's look, data table, dialogs, toasts, avatars and icons. Tabs were left out, since a player needs the stalls, the values and the offers in view together. The standings aren't a data table, since each is a player's chains of trades, in a fixed order. The objects that sit out aren't one either, since they're a heap of names with no columns.
 
 ## What's proved
-These rules are about what the server saves and sends, and how scores are added up. That the page shows those things correctly is only tested.
+The compiler proves these rules for every input. They're about what the server saves and sends, and how scores are added up.
 
-**Secrets** (src/secrecy.stet, src/call_secrecy.stet and src/games.stet)
-- Only a game's players can open its lobby or its board. That no other call tells a stranger more than an invitation does is only tested.
-- Your board has every offer and barrow swap, who holds what, and your rivals' true values for the objects in play. That it has the right names, and says whose turn it is, is only tested.
-- Until the end, your board tells you nothing about your own values except your verdicts. It never depends on anyone else's hunches.
-- The verdict for each trader, in either kind of swap, is the exact comparison of their own two values.
-- Your list of games tells you no more than their lobbies and boards do. Which games are listed, and in what order, is only tested.
-- Every other call about a game, such as a move, gets the same reply or refusal whatever anyone's values and hunches are. It saves the same things too, unless it makes a swap whose verdicts differ. A test fails when a call is added, as a reminder to prove that one too.
-- Until an object arrives on the barrow, no board, reply, refusal or mail depends on which it is or what it's worth. So the objects that sit out aren't named while any is to come. If none sit out, players can still tell from the lobby's list which are to come.
-- Every player is sent the number of objects that sit out, and exactly their names once nothing is to come. None of those is ever held or on the barrow, given that no two objects have the same name, which is only tested.
-- Who is to be mailed about a game, and about what, never depends on a value, a hunch or a verdict. The compiler checks that the code that sends the mail reads no game. The few lines that hand each mail to that code are only tested.
+**Secrets** (src/games.stet, src/secrecy.stet, src/call_secrecy.stet and src/trading.stet)
+- Only a game's players can open its lobby or its board.
+- Your board has every offer and swap, who holds what, and your rivals' true values for the objects in play.
+- Until the end, your board doesn't depend on your own values, apart from your verdicts. It never depends on anyone else's hunches.
+- Each verdict is the exact comparison of that trader's own two values.
+- Until an object arrives on the barrow, no board depends on which it is or what it's worth.
+- Your list of games tells you no more than their lobbies and boards do.
+- Every other call about a game gets the same reply or refusal, and queues the same mail, whatever the values, the hunches and the objects to come are.
 
-**The deal** (src/shuffle.stet, src/shuffle_proofs.stet and src/dealing.stet)
-- The seats, the objects and each object's values are shuffled separately, and dealt just as they were drawn. No player or object is lost or doubled, and no two players value an object alike.
-- The barrow gets the next six objects after the players', or as many as are spare. It gets none if the host's box is unticked.
-- Your rivals' values for an object only rule those numbers out. Yours could be any other from 1 to 20.
-- A shuffle makes one random pick for each item, and different picks never give the same order. It follows by counting that every order is equally likely. That last step isn't proved, so the spread of real deals is tested too.
+**The deal** (src/shuffle.stet and src/dealing.stet)
+- The seats, the objects and the values are shuffled separately, and dealt just as they were drawn. No player or object is lost or doubled.
+- No two players value an object alike. Your rivals' values rule those numbers out for you, and no others.
+- Only the host edits, calls off or deals a game. After the deal, its players, objects and values never change.
 
-**Play** (src/market.stet, share/standings.stet, and `State.rules`, which is proved of every mutation and also checked on each save)
-- Everyone always holds exactly two objects, and every other object in play is on the barrow. Objects change hands only when a player accepts an offer that was made to them, or swaps with the barrow.
-- Two objects arrive as each of rounds 3, 4 and 5 begins, while they last. None can be taken before it arrives, and no open offer names one that's on the barrow.
-- Apart from those arrivals, the barrow changes only by a player's own swap, on their turn. That uses the turn, and moves just those two objects. Nobody makes more than three such swaps in a game.
-- Nobody makes an offer in another's name, and its terms never change. Only the player that it was made to accepts or refuses it, and only the one who made it withdraws it.
-- An open offer lapses when either of its objects changes hands, and other swaps leave it open. One that has closed never reopens.
-- Only a game's players move, and there are no more than six rounds. Nobody can skip your turn, or cut the last call short, until its two minutes or its day are up.
-- The code that judges a move allows exactly those that the rules do. That your move reaches it just as you sent it, and isn't refused on the way, is only tested.
-- A score is what the player holds, added up by their own values. First place goes to exactly those whom nobody beats. The other places, and the words that announce the winner, are only tested.
-- Only the host edits, calls off or deals a game. The players, objects and values never change after the deal, and nor does a finished game's result.
-- Nobody is seated by someone else or has two seats. Only the host removes another player, and the host keeps their seat.
-- A code or a link gets you a seat only if it's the game's current invitation. That a rematch is offered to the finished game's players, and that nobody else gets in without its invitation, is only tested.
+**Play** (src/market.stet, src/state_rules.stet and share/standings.stet)
+- Everyone always holds exactly two objects. One changes hands only by an accepted offer, or by a player's own swap with the barrow.
+- Nobody takes an object before it arrives on the barrow, or swaps with the barrow more than three times.
+- An offer keeps its terms. Only the player that it was made to answers it, and only its maker withdraws it.
+- An open offer lapses when either object changes hands, and one that has closed never reopens.
+- Only a game's players move, for no more than six rounds. Nobody skips a turn, or cuts the last call short, before its time is up.
+- A score is what the player holds, by their own values, and first place goes to exactly those whom nobody beats. A finished game's result never changes.
 - Nobody changes someone else's hunches, or their own after the end.
 
-**Mail, rematches and the limit** (src/turn_mail.stet, src/rematch.stet, src/game_limit.stet and `State.rules`)
-- A game only queues mail at a day a turn, as a turn or the last call begins. It's for the player whose turn it is, or at the last call for one with an open offer to answer. That each of them then gets exactly one, at their own address, and what it says, is only tested.
-- Starting a rematch changes no game's play or result, and seats or unseats nobody else. Every other table keeps its invitation. That "Start another rematch" gives you a table of your own is only tested.
-- No account starts more than 30 games in any 24 hours by the server's clock, counting rematches and games that were called off. The limit refuses a game only when its host has started 30 in the last 24 hours.
+**Seats, mail and the limit** (src/state_rules.stet, src/seating.stet, src/rematch.stet and src/game_limit.stet)
+- Nobody is seated by someone else or has two seats, and only the host removes another player.
+- A code or a link gets you a seat only if it's the game's current invitation.
+- Starting a rematch changes no game's play, and seats or unseats nobody else.
+- Mail about a game is only queued at a day a turn, for a player whom the game has just begun to wait for.
+- The limit refuses a new game exactly when its host has started 30 in the last 24 hours, and no game gets around it.
 
-The proofs take Stet's store, sign-in and random numbers on trust. They say nothing of how long a reply takes, or of a call that panics. Those about secrets leave out the calls for accounts, though the compiler checks that those never open a value or a hunch.
+The proofs take Stet's store, sign-in and random numbers on trust. They say nothing of how long a reply takes, or of a call that panics. Those about secrets leave out the calls for accounts, though the compiler checks that those never read a value or a hunch.
 
 ## What's only tested
-- Whole games of 2 to 8 players, with and without a barrow, against a plain model, with wrong moves, waits that end a millisecond early and who is mailed (src/plain_game.tests), and the largest game on the built server.
-- That a fair request to host, join, deal or note a hunch is accepted, and that the host's choice of a barrow is saved. What an invitation shows, that removing a player changes it, and that its link does what its code does.
-- Which rematch is offered, that it has the finished game's collection and choice of a barrow, and that players who press "Play again" together share a table.
-- That a move goes through while mail is down or isn't set up, and that its mail follows. That a mail that the relay refuses is tried for its day, and holds up no other player's.
-- The words of each refusal, and that an object that's yet to arrive gets the same one as no object at all.
-- That visitors are kept out, and who may look after accounts.
-- That no two players or objects in a game have names that read alike.
-- All that the page shows, including long names, those that run right to left, whose each column of values is, and the order and folding of the objects that sit out.
-- That no button makes a move in the second after a rival's move (src/late_clicks.tests).
-- That the host is asked before a borrowed list replaces their own.
-- Races, stale screens, lost replies, crashes and restarts.
+- Everything that the page shows and does is only tested, including the buttons' wait after a rival's move.
+- Whole games of two to eight players are compared with a plain model, in src/plain_game.tests. The largest game is also played on the built server.
+- Tests check that a fair request is accepted and carried out as it was sent, and that each refusal has the right words.
+- Tests check that a board has the right names and says whose turn it is, that the places after first are right, and that the right games are listed.
+- Many deals are counted, to see that each order comes up about as often as any other.
+- Tests check that no two names in a game read alike. The proof that an object that's listed as sitting out is never in play relies on that.
+- Tests check what an invitation shows, which rematch is offered and to whom, and that strangers and visitors learn nothing more.
+- Tests check that each mail reaches the right address once, says the right thing, and is tried again if it's refused.
+- Accounts and roles are tested, as are races, stale screens, lost replies, crashes and restarts.
 
-Nothing stops a rival from telling you your values, or someone from taking a second seat with a second account, so the host should look at who has joined before dealing. A turn's time runs on while the server is down.
-
-## The page's parts
-It uses Stet's look, data table, dialogs, toasts, avatars and icons. Tabs were left out, since a player needs the stalls, the prices and the offers in view together. The standings aren't a data table, since each is a player's chains of trades, in a fixed order. The objects that sit out are the lobby's heap of names, with no columns, in the browser's own `<details>`.
-
-## Accounts
-Anyone can join, with a code that's mailed to their address, unless share/joining.stet says otherwise. The built server starts with no settings, but nobody can join until it has those for mail (below), or SMTP=log to print the codes. Staff can invite members and disable them. Admins give roles, and can demote or disable each other.
+## Known limits
+- A player's or a game's name can show nothing, and U+202E in a game's name reverses the sentence that follows it in the results.
+- An invisible character of the kind that flags are made of lets a rival be shown as "You", or a collection have two Spoons.
+- A newcomer with an older account takes a seated namesake's plain name, so the Sam who was there first becomes "Sam (2)".
+- Removing anyone from a rematch sends friends who press "Play again" later to another table.
+- On a phone, the game can end with the winner off the screen.
+- Nothing stops a rival from telling you your values, or someone from taking a second seat with a second account.
+- If no objects sit out, players can tell from the lobby's list which are to come on the barrow.
+- A turn's time runs on while the server is down.
+- If the server stops just as the relay takes a mail, that mail may be sent twice.
 
 ## Putting it online
-An account can start 30 games in any 24 hours. Nothing limits how many accounts there are, and every game is kept in memory, so think twice before letting anyone join a public server.
+Anyone can join, with a code that's mailed to their address, unless share/joining.stet says otherwise. Staff can invite members and disable them. Admins give roles, and can demote or disable each other. Nothing limits how many accounts there are, and every game is kept in memory, so think twice before letting anyone join a public server. Stet's pages are experimental too.
 
-Stet's pages are experimental, and `stet doc KNOWN.pages` lists their known bugs.
-
-For a hosting service, run `stet release --verify --target x86_64-linux-gnu` and then `stet deploy docker`, which adds a Dockerfile and out/backup. Ship everything in out/, and give it these settings. `stet doc DEPLOY BACKUPS` has the rest.
-- HOST=0.0.0.0 serves other machines, and PORT is 8080 by default. HOSTS lists the names that people call it by, separated by commas, such as notes.example.com or a router's nas.lan or nas.fritz.box. The server refuses any other, apart from an address or a local name such as localhost.
+For a hosting service, run `stet release --verify --target x86_64-linux-gnu` and then `stet deploy docker`, which adds a Dockerfile and out/backup. Verifying and deploying need Stet's extra tools, which are a separate download, and haven't been tried with this game. Ship everything in out/, and give it these settings.
+- HOST=0.0.0.0 serves other machines, and PORT is 8080 by default. HOSTS lists the names that people call it by, separated by commas, such as game.example.com or nas.lan. The server refuses any other, apart from an address or a local name such as localhost.
 - STET_BEHIND_PROXY=https says that a proxy in front of it handles TLS. With no proxy, as on a local network, set it to `none`. Passwords and cookies then travel unencrypted.
 - DATA is the folder that it saves in, which has to be on a disk that lasts. After the first start, set DATA_THERE=1, so that it won't start empty if that disk is missing. Back it up with `out/backup --from FOLDER --to NEW_FOLDER`, and never with cp.
 - ADMIN_EMAIL and ADMIN_PASSWORD add an admin. Use an address that's yours, since its mail can reset the password. If no admin can sign in, a new address adds another.
-- SMTP is the mail relay's HOST:PORT, and SMTP_LOGIN is user:password@HOST if it needs a login. MAIL_FROM is the sender's address, and SITE_URL is where a mail's links lead. While mail is down, refused or not set up, games go on, and each turn's mail is kept and tried again for its day. If the server stops just as the relay takes a mail, that one may be sent twice.
+- SMTP is the mail relay's HOST:PORT, and SMTP_LOGIN is user:password@HOST if it needs a login. MAIL_FROM is the sender's address, and SITE_URL is where a mail's links lead. Until mail is set up, games go on, but nobody can join, be invited or reset a password.
+- SMTP=log has a built server print its mail instead, for trying it on your own machine. That setting is refused once other machines can reach the server, even through a proxy. The server then logs a warning, and runs as if mail weren't set up.
